@@ -1,0 +1,75 @@
+// What stands on each square of a floor, and how a floor is written down.
+import ./grid { Cell, Column, Direction, Row, columns, rows }
+
+pub type Gift =
+  | perfume
+  | scarf
+  | book
+  | teapot
+  | umbrella
+  | robot
+  | hat
+  | cactus
+  | clock
+  | skate
+  | record
+  | cake
+
+pub type Tile = carpet | counter | display | coats | polish | walkway(Direction) | gift(Gift)
+
+pub fn Tile.blocks_walking(self) -> Bool { self is :counter | :display }
+pub fn Tile.blocks_sight(self) -> Bool { self is :display | :coats }
+
+// Ava comes in at the entrance, and Otto at its mirror image.
+pub type Floor { tiles: List<Tile>, pub readonly entrance: Cell }
+  claim @tiles.size == columns * rows
+
+pub fn Floor.tile(self, cell: Cell) -> Tile { @tiles[cell.y * columns + cell.x] }
+
+// Where a step leads, or none if a wall or a fixture is in the way.
+pub fn Floor.way_on(self, from: Cell, direction: Direction) -> Cell? {
+  next = try from.neighbor(direction)
+  if @tile(next).blocks_walking() { none } else { next }
+}
+
+pub fn Tile.mirrored(self) -> Tile {
+  if self is :walkway(direction) { :walkway(direction.mirrored()) } else { self }
+}
+
+pub fn Floor.is_symmetrical_at(self, cell: Cell) -> Bool {
+  @tile(cell.mirrored()) == @tile(cell).mirrored()
+}
+
+// Reads a plan that has a character for each square. `A` is the entrance, and the digits from 1
+// stand for the kinds in `gifts`.
+pub fn Floor.parse(plan: Str, gifts: [Gift]) -> Floor? {
+  lines = plan.lines()
+  if lines.any(line => line.size != columns) { return none }
+
+  var tiles = List<Tile>(), entrance: Cell? = none
+  for y, line in lines {
+    for x, symbol in line.bytes {
+      if symbol == 'A' { entrance = Cell { x: try Column.of(x), y: try Row.of(y) } }
+      tiles.push(try parse_tile(symbol, gifts))
+    }
+  }
+
+  if tiles.size != columns * rows { return none }
+  Floor { tiles, entrance: try entrance }
+}
+
+fn parse_tile(symbol: u8, gifts: [Gift]) -> Tile? {
+  match symbol {
+    '.' | 'A' => :carpet
+    '=' => :counter
+    '#' => :display
+    '%' => :coats
+    '~' => :polish
+    '^' => :walkway(:up)
+    '<' => :walkway(:left)
+    'v' => :walkway(:down)
+    '>' => :walkway(:right)
+    '1'..='9' => :gift(try gifts.get(symbol - '1'))
+    else => none
+  }
+}
