@@ -1,0 +1,82 @@
+// How the twins move. Neither one's step depends on who they are or on where the other is.
+import ./floor { Floor }
+import ./grid { Cell, Direction }
+
+// What the player asks for on one tick. It's none while they wait for a slide or a ride to end.
+pub type Control = Direction?
+
+// `drift` is the way that the floor will carry this twin on the next tick, whatever the control is.
+pub data Twin { at: Cell, facing: Direction = :up, drift: Direction? = none }
+
+pub data Twins { ava: Twin, otto: Twin }
+
+pub fn mirror(control: Control) -> Control { (try control).mirrored() }
+
+fn Twin.step(self, floor: Floor, control: Control) -> Twin {
+  // The store can stop a twin or carry one along, but only the control turns them.
+  claim result.facing == (control else @facing)
+  claim (result.at.x - @at.x).abs() + (result.at.y - @at.y).abs() <= 1
+  claim result.at == @at or not floor.tile(result.at).blocks_walking()
+
+  // A twin whom the store leaves alone goes where they're told.
+  claim if @drift is none and control is some(direction) {
+    result.at == (floor.way_on(@at, direction) else @at)
+  }
+
+  standing = Twin { at: @at, facing: control else @facing }
+  heading = (if @drift is none { control } else { @drift }) else return standing
+  at = floor.way_on(@at, heading) else return standing
+  Twin { ..standing, at, drift: drift_after(floor, at, heading) }
+}
+
+fn drift_after(floor: Floor, at: Cell, heading: Direction) -> Direction? {
+  onward = match floor.tile(at) {
+    :polish => heading
+    :walkway(direction) => direction
+    else => return none
+  }
+
+  if floor.way_on(at, onward) is none { none } else { onward }
+}
+
+pub fn Twins.entering(floor: Floor) -> Twins {
+  Twins { ava: Twin { at: floor.entrance }, otto: Twin { at: floor.entrance.mirrored() } }
+}
+
+pub fn Twins.tick(self, floor: Floor, control: Control) -> Twins {
+  claim result.ava == @ava.step(floor, control)
+  claim result.otto == @otto.step(floor, mirror(control))
+
+  Twins { ava: @ava.step(floor, control), otto: @otto.step(floor, mirror(control)) }
+}
+
+pub fn Twins.are_drifting(self) -> Bool { @ava.drift is not none or @otto.drift is not none }
+
+spec fn are_reflections(twins: Twins) -> Bool {
+  twins.otto.at == twins.ava.at.mirrored()
+    and twins.otto.facing == twins.ava.facing.mirrored()
+    and twins.otto.drift == mirror(twins.ava.drift)
+}
+
+// In a store that's truly symmetrical, nothing that the player does puts the twins out of step.
+pub proof fn a_symmetrical_store_keeps_them_in_step(floor: Floor, twins: Twins, control: Control) {
+  require every cell: Cell { floor.is_symmetrical_at(cell) }
+  claim are_reflections(Twins.entering(floor))
+  claim if are_reflections(twins) { are_reflections(twins.tick(floor, control)) }
+}
+
+// Even once they're out of step, their moves are mirrored unless the floor carries them differently
+// or stops just one of them.
+pub proof fn only_the_store_makes_them_differ(floor: Floor, twins: Twins, control: Control) {
+  require twins.otto.drift == mirror(twins.ava.drift)
+  require every heading: Direction {
+    if heading == twins.ava.drift or heading == control {
+      (floor.way_on(twins.ava.at, heading) is none)
+        == (floor.way_on(twins.otto.at, heading.mirrored()) is none)
+    }
+  }
+
+  spec next = twins.tick(floor, control)
+  claim next.otto.at.x - twins.otto.at.x == twins.ava.at.x - next.ava.at.x
+  claim next.otto.at.y - twins.otto.at.y == next.ava.at.y - twins.ava.at.y
+}
