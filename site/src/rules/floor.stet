@@ -14,6 +14,9 @@ pub type Gift =
   | skate
   | record
   | cake
+  | kite
+  | tulip
+  | drum
 
 pub type Tile = carpet | counter | display | coats | polish | walkway(Direction) | gift(Gift)
 
