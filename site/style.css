@@ -18,6 +18,9 @@ body {
   color: var(--cream);
 }
 
+.ava { --twin: #f2624f; }
+.otto { --twin: #4396f0; }
+
 @media (prefers-reduced-motion: reduce) {
   * { animation: none !important; }
 }

@@ -10,6 +10,15 @@ pub data Twin { at: Cell, facing: Direction = :up, drift: Direction? = none }
 
 pub data Twins { ava: Twin, otto: Twin }
 
+pub table Who | label: Str {
+  ava         | "Ava"
+  otto        | "Otto"
+}
+
+pub fn Twins.get(self, who: Who) -> Twin {
+  if who == :ava { @ava } else { @otto }
+}
+
 pub fn mirror(control: Control) -> Control { (try control).mirrored() }
 
 fn Twin.step(self, floor: Floor, control: Control) -> Twin {

@@ -1,13 +1,20 @@
-// The picture of the store.
+// The picture of the store, at one moment of a trip.
 import ../rules/departments { Department }
+import ../rules/floor { Floor }
 import ../rules/grid { rows }
+import ../rules/motion { Twin, Who }
+import ../rules/sight { sees }
+import ../rules/trip { Trip }
 import ./fixtures { FixtureRow }
 import ./ground { Ground }
-import ./layout { floor_depth, floor_width }
+import ./layout { floor_depth, floor_width, tile_depth, tile_width }
+import ./pose { pose_at, tick_at }
 import ./room { Room }
+import ./shoppers { GiftMats, Shopper }
 
-pub view Scene(shop: Department) {
-  live floor = shop.floor()
+pub view Scene(shop: Department, trip: Trip, time: F64) {
+  live floor = trip.floor
+  live frame = trip.frames[tick_at(trip, time.round())]
 
   <svg
     class="scene"
@@ -17,9 +24,35 @@ pub view Scene(shop: Department) {
   >
     <Room name={shop.name} hue={shop.hue}/>
     <Ground floor={@floor}/>
+    for who in Who.all {
+      <Gaze floor={@floor} who={who} twin={@frame.twins.get(who)}/>
+    }
+    <GiftMats floor={@floor} occupied={[@frame.twins.ava.at, @frame.twins.otto.at]}/>
     // Rows are drawn from the back, so that nearer things cover further ones.
     for y in 0..rows {
+      for who in Who.all {
+        pose = pose_at(trip, time, who)
+        if pose.y.round() == F64(y) {
+          <Shopper who={who} pose={pose} floor={@floor} frame={@frame}/>
+        }
+      }
       <FixtureRow floor={@floor} y={y} hue={shop.hue}/>
     }
   </svg>
+}
+
+// Tints the squares that a twin sees, by the same rule that decides whether they spot the other.
+view Gaze(floor: Floor, who: Who, twin: Twin) {
+  <g class="gaze {who.name}">
+    for i, cell in grid.cells key i {
+      if not sees(floor, twin, cell) { continue }
+      <rect
+        x={cell.x * tile_width + 2}
+        y={cell.y * tile_depth + 2}
+        width={tile_width - 4}
+        height={tile_depth - 4}
+        rx="9"
+      />
+    }
+  </g>
 }
