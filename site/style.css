@@ -18,8 +18,41 @@ body {
   color: var(--cream);
 }
 
+h1, h2, h3, p { margin: 0; }
+h2 { font-family: var(--font-heading); }
+
 .ava { --twin: #f2624f; }
 .otto { --twin: #4396f0; }
+
+button { border-color: var(--line); background: #ffffff12; color: inherit; }
+button:enabled:hover { border-color: var(--brass); }
+button.primary, button[aria-pressed="true"] { background: var(--brass); color: var(--ink); }
+button svg { color: inherit; }
+
+/* A screen has a picture with a caption under it, and a panel beside them. */
+.screen { display: grid; grid-template-columns: minmax(0, 1fr) 18rem; gap: 1rem; }
+.stage { display: grid; grid-template-rows: auto 1fr; gap: 0.75rem; }
+
+.caption, .panel { display: flex; gap: 1rem; border-radius: 0.8rem; background: var(--panel); }
+.caption { align-items: center; min-height: 4.6rem; padding: 0.6rem 1.2rem; }
+.caption p { flex: 1; font: 1.2rem / 1.3 var(--font-heading); }
+.panel { flex-direction: column; padding: 1.1rem; }
+.panel hgroup { text-align: center; }
+.panel h2 { font-size: 1.9rem; }
+
+.eyebrow {
+  color: var(--brass);
+  font-size: 0.75rem;
+  letter-spacing: 0.16em;
+  text-transform: uppercase;
+}
+
+@media (max-width: 760px) {
+  .screen { grid-template-columns: minmax(0, 1fr); gap: 0.5rem; }
+  .stage { gap: 0.5rem; }
+  .caption { min-height: 5.4rem; padding-inline: 0.8rem; }
+  .caption p { font-size: 1rem; }
+}
 
 @media (prefers-reduced-motion: reduce) {
   * { animation: none !important; }

@@ -1,10 +1,38 @@
-import ./rules/departments { department }
-import ./rules/trip { Trip }
-import ./scene/scene { Scene }
+import widgets/shortcuts
+import widgets/tooltips
+import ./controls
+import ./elevator { Elevator }
+import ./game
+import ./shopping { Shopping }
+
+type Command = undo | restart
+
+live commands = [
+  shortcuts.Command { id: Command.undo, label: "Undo a move", keys: "z" },
+  shortcuts.Command { id: Command.restart, label: "Restart the floor", keys: "r" },
+]
+
+var listener = shortcuts.Listener()
+
+fn press(event: KeyEvent) {
+  match @listener.press(event, @commands) {
+    some(:undo) => game.undo()
+    some(:restart) => game.restart()
+    none => controls.steer_by_key(event)
+  }
+}
 
 view Page() {
-  <main class="dark">
-    <h1>"The Same Present Twice"</h1>
-    <Scene shop={department(12)} trip={Trip(department(12).floor())} time={0.0}/>
+  <main class="dark" on.keydown={press(event)}>
+    <header>
+      <h1>
+        "The Same Present "
+        <span class="ava">"Twice"</span>
+        <span class="otto" aria-hidden="true">"Twice"</span>
+      </h1>
+      <Elevator/>
+    </header>
+    <Shopping/>
+    <tooltips.Tooltips/>
   </main>
 }

@@ -20,7 +20,7 @@ const directory: List<Department> = [
     hue: 330,
     gifts: [:perfume],
     par: 9,
-    tip: "You steer Ava, and Otto mirrors her. Walk them onto the two perfumes, without letting either step into the other's view.",
+    tip: "You steer Ava, in red, with the arrow keys or a swipe, and Otto mirrors her. Get both to a perfume unseen. The tinted squares show where they're looking.",
     plan: """
       ##.........##
       ....1.#.1....

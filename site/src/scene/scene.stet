@@ -2,8 +2,8 @@
 import ../rules/departments { Department }
 import ../rules/floor { Floor }
 import ../rules/grid { rows }
-import ../rules/motion { Twin, Who }
-import ../rules/sight { sees }
+import ../rules/motion { Twin, Twins, Who }
+import ../rules/sight { distance_squared, sees }
 import ../rules/trip { Trip }
 import ./fixtures { FixtureRow }
 import ./ground { Ground }
@@ -38,6 +38,7 @@ pub view Scene(shop: Department, trip: Trip, time: F64) {
       }
       <FixtureRow floor={@floor} y={y} hue={shop.hue}/>
     }
+    if @frame.outcome is :spotted(_) and time == time.round() { <SightLine twins={@frame.twins}/> }
   </svg>
 }
 
@@ -46,13 +47,22 @@ view Gaze(floor: Floor, who: Who, twin: Twin) {
   <g class="gaze {who.name}">
     for i, cell in grid.cells key i {
       if not sees(floor, twin, cell) { continue }
+      strength = 0.5 - 0.06 * F64(distance_squared(twin.at, cell)).sqrt()
       <rect
-        x={cell.x * tile_width + 2}
-        y={cell.y * tile_depth + 2}
-        width={tile_width - 4}
-        height={tile_depth - 4}
-        rx="9"
+        x={cell.x * tile_width}
+        y={cell.y * tile_depth}
+        width={tile_width}
+        height={tile_depth}
+        fill-opacity={strength}
       />
     }
   </g>
+}
+
+view SightLine(twins: Twins) {
+  ends = [twins.ava.at, twins.otto.at].map(
+    at => "{at.x * tile_width + tile_width / 2},{at.y * tile_depth + tile_depth / 2}"
+  )
+
+  <polyline class="sight-line" points={ends.join(" ")}/>
 }

@@ -1,0 +1,27 @@
+/* The page is as wide as it can be while the whole store fits in the window's height. */
+main {
+  max-width: max(62rem, (100dvh - 12rem) * 1.57 + 21rem);
+  margin: 0 auto;
+  padding: 0 1rem 1rem;
+  background: none;
+  color: var(--cream);
+  outline: none;
+}
+
+header {
+  display: flex;
+  flex-wrap: wrap;
+  gap: 0.3rem 0.5rem;
+  align-items: center;
+  justify-content: space-between;
+  padding: 1.1rem 0 1.4rem;
+}
+
+h1 { font-size: clamp(1.1rem, 4.9vw, 1.65rem); letter-spacing: 0; }
+h1 span { color: var(--twin); font-style: italic; }
+h1 .otto { display: inline-block; margin-left: 0.15em; scale: -1 1; opacity: 0.75; }
+
+@media (max-width: 1020px) {
+  main { padding-inline: 0.5rem; }
+  header { padding: 0.6rem 0 0.2rem; }
+}

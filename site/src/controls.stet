@@ -1,0 +1,78 @@
+// The three ways to steer: keys, a pad of buttons, and swipes.
+import icons { Icon }
+import ./game
+import ./rules/grid { Direction }
+
+const shortest_swipe = 24.0
+
+table direction_of_key(key: Str) -> Direction? {
+  "arrowup" or "w"    => :up
+  "arrowleft" or "a"  => :left
+  "arrowdown" or "s"  => :down
+  "arrowright" or "d" => :right
+  else                => none
+}
+
+pub fn steer_by_key(event: KeyEvent) {
+  if event.ctrl or event.meta or event.alt { return }
+  direction = direction_of_key(event.key.lower_ascii()) else return
+  event.prevent_default()
+
+  // A held key mustn't pile up moves that the player hasn't seen.
+  if not (event.repeat and game.is_moving) { game.steer(direction) }
+}
+
+fn arrow(direction: Direction) -> icons.Drawing {
+  match direction {
+    :up => icons.arrow_up
+    :left => icons.arrow_left
+    :down => icons.arrow_down
+    :right => icons.arrow_right
+  }
+}
+
+pub view Pad() {
+  <div class="pad" role="group" aria-label="Steer Ava">
+    for direction in Direction.all {
+      <button
+        class={direction.name}
+        aria-label="Ava {direction.name}"
+        on.click={game.steer(direction)}
+      >
+        <span class="ava"><Icon name={arrow(direction)}/></span>
+        <span class="otto"><Icon name={arrow(direction.mirrored())}/></span>
+      </button>
+    }
+  </div>
+}
+
+pub view Swipes(children: view()) {
+  // This is the pointer's id and where it went down. Each swipe makes one move.
+  var start: (Int, F64, F64)? = none
+
+  fn follow(event: PointerEvent) {
+    (id, x, y) = @start else return
+    (dx, dy) = (event.client_x - x, event.client_y - y)
+    if event.id != id or max(dx.abs(), dy.abs()) < shortest_swipe { return }
+    @start = none
+    game.steer(direction_of_swipe(dx, dy))
+  }
+
+  <div
+    class="swipes"
+    on.pointerdown={if event.button == 0 { @start = (event.id, event.client_x, event.client_y) }}
+    on.pointermove={follow(event)}
+    on.pointerup={@start = none}
+    on.pointercancel={@start = none}
+  >
+    children()
+  </div>
+}
+
+fn direction_of_swipe(dx: F64, dy: F64) -> Direction {
+  if dx.abs() > dy.abs() {
+    if dx < 0.0 { :left } else { :right }
+  } else {
+    if dy < 0.0 { :up } else { :down }
+  }
+}

@@ -1,0 +1,26 @@
+nav { display: flex; gap: 0.35rem; }
+
+button {
+  position: relative;
+  flex: none;
+  width: 2.15rem;
+  height: 2.15rem;
+  min-height: 0;
+  padding: 0;
+  border: 2px solid #e6bf6677;
+  border-radius: 50%;
+  background: var(--panel);
+  font: 600 1rem var(--font-heading);
+}
+
+button:hover { border-color: var(--brass); }
+
+button[aria-current="true"] {
+  background: #ffe9a8;
+  box-shadow: 0 0 14px #ffd76a99;
+  color: var(--ink);
+}
+
+@media (max-width: 1020px) {
+  nav { order: 1; width: 100%; justify-content: safe center; padding: 0.3rem 0 1rem; overflow-x: auto; }
+}

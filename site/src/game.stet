@@ -1,0 +1,50 @@
+// The game that's being played. A move changes the trip at once, and the picture then catches up.
+import ./rules/departments { FloorNumber, department }
+import ./rules/grid { Direction }
+import ./rules/outcome { Outcome }
+import ./rules/trip { Trip }
+
+const ticks_a_second = 6.0
+
+pub var floor_number: FloorNumber = 1
+pub var trip = Trip(department(1).floor())
+
+// How many ticks the picture has shown.
+pub var time = 0.0
+
+pub live shop = department(@floor_number)
+pub live moves = @trip.route().size
+pub live is_moving = @time < F64(@trip.last_tick())
+
+// Nothing is announced until the picture has shown it.
+pub live outcome: Outcome = if @is_moving { :shopping } else { @trip.now().outcome }
+
+pub fn visit(number: FloorNumber) {
+  @floor_number = number
+  @trip = Trip(department(number).floor())
+  @time = 0.0
+}
+
+pub fn restart() { visit(@floor_number) }
+
+pub fn steer(direction: Direction) { @trip.move(direction) }
+
+pub fn undo() {
+  @trip.undo()
+  @time = min(@time, F64(@trip.last_tick()))
+}
+
+task catch_up {
+  run while @is_moving
+
+  var last_frame = await Window.next_frame()
+  loop {
+    now = await Window.next_frame()
+    goal = F64(@trip.last_tick())
+
+    // The further behind the picture is, the faster it goes.
+    speed = ticks_a_second + 1.5 * (goal - @time)
+    @time = min(@time + speed * min(now - last_frame, 100.0) / 1000.0, goal)
+    last_frame = now
+  }
+}

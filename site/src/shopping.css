@@ -1,0 +1,27 @@
+.caption.meeting { background: #7c2a2e; }
+.caption.sold { background: #23663f; }
+
+.wishes {
+  margin: 0;
+  padding: 0.5rem 0.75rem;
+  border-radius: 0.6rem;
+  background: var(--cream);
+  color: var(--ink);
+  font: italic 1.1rem var(--font-heading);
+}
+
+.wishes li { display: flex; gap: 0.6rem; align-items: center; }
+.wishes svg { flex: none; width: 4.6rem; }
+
+.tally { display: flex; margin: 0; text-align: center; }
+.tally div { flex: 1; }
+.tally div + div { border-left: 1px solid var(--line); }
+.tally dd { margin: 0; font: 2rem var(--font-heading); }
+
+.steering { display: grid; gap: 1rem; margin-top: auto; }
+.tools { display: grid; grid-template-columns: 1fr 1fr; gap: 0.4rem; }
+.tools button { padding-inline: 0.4rem; touch-action: manipulation; }
+
+@media (max-width: 760px) {
+  .steering { order: -1; }
+}

@@ -1,0 +1,92 @@
+import test_tabs { css, open_tab, wait }
+import ./playing { caption, stands_on, text_of, walk }
+
+with test_tabs
+
+test "Otto mirrors each key and button" {
+  tab = open_tab("/")
+  expect stands_on(tab, "ava", 3, 7) and stands_on(tab, "otto", 9, 7)
+  tab.press("w")
+  tab.click("Ava up")
+  walk(tab, "L")
+  expect stands_on(tab, "ava", 2, 5) and stands_on(tab, "otto", 10, 5)
+  expect tab.attribute(css(".shopper.otto"), "data-facing") == "right"
+  expect text_of(tab, "#moves") == "3"
+}
+
+test "the tinted squares are the ones that each twin sees" {
+  tab = open_tab("/")
+  walk(tab, "LL")
+  expect tab.count(css(".gaze.ava rect")) == 2 and tab.count(css(".gaze.otto rect")) == 2
+  expect tab.count(css(".gaze.ava rect[x='0'][y='392']")) == 1
+  expect tab.count(css(".gaze.otto rect[x='768'][y='392']")) == 1
+}
+
+test "a meeting stops the twins until it's taken back" {
+  tab = open_tab("/")
+  walk(tab, "RUU")
+  expect caption(tab) == "“What are you doing here?” The twins spotted each other."
+  expect stands_on(tab, "ava", 4, 7) and tab.count(css(".alarm")) == 2
+  expect tab.attribute(css(".sight-line"), "points") == "288,420 544,420"
+  tab.click("Take it back")
+  walk(tab, "U")
+  expect stands_on(tab, "ava", 3, 6) and text_of(tab, "#moves") == "1"
+}
+
+test "a purchase is announced once the twins are seen to get there" {
+  tab = open_tab("/")
+  walk(tab, "UULUURRU")
+  tab.press("up")
+  expect caption(tab).starts_with("You steer Ava")
+  wait(400ms)
+  expect caption(tab) == "Sold: one perfume, twice. Neither suspects a thing."
+  expect tab.count(css(".shopper [data-gift=perfume]")) == 2
+}
+
+test "undo and restart work in the middle of a step" {
+  tab = open_tab("/")
+  tab.press("z")
+  for key in ["up", "up", "z"] { tab.press(key) }
+  wait(1s)
+  expect stands_on(tab, "ava", 3, 6)
+  tab.press("up")
+  wait(80ms)
+  tab.press("r")
+  wait(1s)
+  expect stands_on(tab, "ava", 3, 7) and tab.is_disabled("Undo")
+}
+
+test "the elevator opens another floor, even in the middle of a step" {
+  tab = open_tab("/")
+  tab.press("up")
+  wait(80ms)
+  tab.click("Floor 12: Patisserie")
+  expect stands_on(tab, "ava", 1, 7) and text_of(tab, "#par") == "28"
+  expect tab.count(css(".display")) == 16 and tab.count(css(".counter")) == 4
+  expect tab.count(css(".walkway")) == 13 and tab.count(css(".coats")) == 1
+  expect tab.count(css(".shopper")) == 2 and tab.count(css(".mat [data-gift=cake]")) == 2
+}
+
+test "a long swipe makes one move, and a tap makes none" {
+  tab = open_tab("/")
+  store = css(".swipes")
+  tab.point_at(store, 200, 200)
+  tab.pointer_down()
+  tab.pointer_up()
+  tab.point_at(store, 300, 200)
+  tab.pointer_down()
+  tab.point_at(store, 250, 210)
+  tab.point_at(store, 100, 210)
+  tab.pointer_up()
+  wait(1s)
+  expect stands_on(tab, "ava", 2, 7) and text_of(tab, "#moves") == "1"
+}
+
+test "a held key doesn't get ahead of the picture" {
+  tab = open_tab("/")
+  tab.key_down("left")
+  for _ in 0..5 { tab.key_repeat("left") }
+  wait(1s)
+  tab.key_repeat("left")
+  expect text_of(tab, "#moves") == "2"
+}
