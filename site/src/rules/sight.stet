@@ -4,7 +4,7 @@ import ./grid { Cell }
 import ./motion { Twin }
 
 // A twin sees about five and a half squares.
-const sight_squared = 30
+pub const sight_squared = 30
 
 pub fn distance_squared(a: Cell, b: Cell) -> Int {
   (a.x - b.x) * (a.x - b.x) + (a.y - b.y) * (a.y - b.y)
