@@ -3,6 +3,7 @@ import widgets/tooltips
 import ./controls
 import ./elevator { Elevator }
 import ./game
+import ./replay/replay { Replay }
 import ./shopping { Shopping }
 
 type Command = undo | restart
@@ -32,7 +33,10 @@ view Page() {
       </h1>
       <Elevator/>
     </header>
-    <Shopping/>
+    match game.screen {
+      :store => <Shopping/>
+      :replay => <Replay/>
+    }
     <tooltips.Tooltips/>
   </main>
 }

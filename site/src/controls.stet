@@ -14,7 +14,7 @@ table direction_of_key(key: Str) -> Direction? {
 }
 
 pub fn steer_by_key(event: KeyEvent) {
-  if event.ctrl or event.meta or event.alt { return }
+  if game.screen != :store or event.ctrl or event.meta or event.alt { return }
   direction = direction_of_key(event.key.lower_ascii()) else return
   event.prevent_default()
 

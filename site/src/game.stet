@@ -6,6 +6,9 @@ import ./rules/trip { Trip }
 
 const ticks_a_second = 6.0
 
+pub type Screen = store | replay
+
+pub var screen = Screen.store
 pub var floor_number: FloorNumber = 1
 pub var trip = Trip(department(1).floor())
 
@@ -20,6 +23,7 @@ pub live is_moving = @time < F64(@trip.last_tick())
 pub live outcome: Outcome = if @is_moving { :shopping } else { @trip.now().outcome }
 
 pub fn visit(number: FloorNumber) {
+  @screen = :store
   @floor_number = number
   @trip = Trip(department(number).floor())
   @time = 0.0
@@ -30,6 +34,7 @@ pub fn restart() { visit(@floor_number) }
 pub fn steer(direction: Direction) { @trip.move(direction) }
 
 pub fn undo() {
+  @screen = :store
   @trip.undo()
   @time = min(@time, F64(@trip.last_tick()))
 }
@@ -47,4 +52,11 @@ task catch_up {
     @time = min(@time + speed * min(now - last_frame, 100.0) / 1000.0, goal)
     last_frame = now
   }
+}
+
+task celebrate {
+  run while @screen == :store and @outcome is :bought(_)
+
+  await sleep(1800ms)
+  @screen = :replay
 }

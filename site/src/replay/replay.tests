@@ -1,0 +1,70 @@
+import test_tabs { BrowserTab, css, open_tab, wait }
+import ../playing { stands_on, text_of, walk }
+
+with test_tabs
+
+// The twins face each other across the middle display at tick 7, when they're four squares apart.
+fn buy_perfume() -> BrowserTab {
+  tab = open_tab("/")
+  walk(tab, "UULUURRUU")
+  wait(1500ms)
+  tab
+}
+
+test "the replay draws both paths, and reveals a near miss when it gets there" {
+  tab = buy_perfume()
+  expect text_of(tab, "#tick") == "Tick 0 of 9" and tab.count(css(".marker")) == 0
+  wait(3s)
+  expect text_of(tab, "#tick") == "Tick 7 of 9"
+  expect tab.attribute(css(".marker.current polyline"), "points") == "240,180 480,180"
+  expect tab.attribute(css(".savior"), "d") == "M360,180m-30 -30h60v60h-60z"
+  wait(3s)
+  expect tab.attribute(css(".trail.ava"), "points")
+    == "180,420 180,360 180,300 120,300 120,240 120,180 180,180 240,180 240,120 240,60"
+  expect tab.attribute(css(".trail.otto"), "points")
+    == "540,420 540,360 540,300 600,300 600,240 600,180 540,180 480,180 480,120 480,60"
+}
+
+test "each near miss is listed, and choosing one stops the tape there" {
+  tab = open_tab("/")
+  walk(tab, "LRUULUURRRLUU")
+  wait(2s)
+  expect text_of(tab, ".incidents h3") == "2 near misses"
+  expect text_of(tab, ".incidents span") == "Just out of sight|Saved by a display"
+  expect text_of(tab, ".incidents small") == "6.0 paces|2.0 paces"
+  tab.click(css(".incidents li:last-child button"))
+  wait(3s)
+  expect text_of(tab, "#tick") == "Tick 10 of 13" and tab.count(css(".marker")) == 2
+  expect tab.attribute(css(".blip.otto"), "transform") == "translate(420 180)"
+}
+
+test "the tape can be wound, paused and played again from its end" {
+  tab = buy_perfume()
+  tab.type("Position in the replay", "9")
+  tab.click("Play")
+  tab.click("Pause")
+  wait(3s)
+  expect text_of(tab, "#tick") == "Tick 0 of 9"
+  tab.click("Play")
+  wait(6s)
+  expect text_of(tab, "#tick") == "Tick 9 of 9"
+}
+
+test "the next floor's replay starts from its beginning" {
+  tab = buy_perfume()
+  tab.type("Position in the replay", "8")
+  tab.click("Next floor")
+  walk(tab, "UUURUUULL")
+  wait(1500ms)
+  expect text_of(tab, ".recording") == "Camera 2 · Knitwear"
+  expect text_of(tab, "#tick") == "Tick 0 of 9" and tab.is_visible("Pause")
+}
+
+test "undoing a purchase goes back to the store, and stays there" {
+  tab = open_tab("/")
+  walk(tab, "UULUURRUU")
+  wait(each(0s, 3s))
+  tab.press("z")
+  wait(3s)
+  expect stands_on(tab, "ava", 4, 2)
+}
