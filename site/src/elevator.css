@@ -21,6 +21,8 @@ button[aria-current="true"] {
   color: var(--ink);
 }
 
+.stars { position: absolute; top: calc(100% + 3px); color: var(--brass); font-size: 0.65rem; line-height: 1; }
+
 @media (max-width: 1020px) {
   nav { order: 1; width: 100%; justify-content: safe center; padding: 0.3rem 0 1rem; overflow-x: auto; }
 }

@@ -1,18 +1,21 @@
 // The elevator's buttons, which choose a floor.
 import ./game
+import ./progress
 import ./rules/departments { department, top_floor }
 
 pub view Elevator() {
   <nav aria-label="Floors">
     for number in 1..=top_floor {
       name = department(number).name
+      stars = progress.stars_on(number)
       <button
         aria-label="Floor {number}: {name}"
         aria-current={number == game.floor_number}
-        data-tip={name}
+        data-tip="{name}, {stars} of 3 stars"
         on.click={game.visit(number)}
       >
         "{number}"
+        if stars > 0 { <span class="stars">{"★".repeat(stars)}</span> }
       </button>
     }
   </nav>

@@ -1,4 +1,6 @@
 // The game that's being played. A move changes the trip at once, and the picture then catches up.
+import ./progress
+import ./rules/bag { Purchase }
 import ./rules/departments { FloorNumber, department }
 import ./rules/grid { Direction }
 import ./rules/outcome { Outcome }
@@ -9,14 +11,15 @@ const ticks_a_second = 6.0
 pub type Screen = store | replay
 
 pub var screen = Screen.store
-pub var floor_number: FloorNumber = 1
-pub var trip = Trip(department(1).floor())
+pub var floor_number: FloorNumber = progress.first_unfinished_floor() else 1
+pub var trip = Trip(department(@floor_number).floor())
 
 // How many ticks the picture has shown.
 pub var time = 0.0
 
 pub live shop = department(@floor_number)
 pub live moves = @trip.route().size
+pub live purchase = Purchase.ending(@floor_number, @trip)
 pub live is_moving = @time < F64(@trip.last_tick())
 
 // Nothing is announced until the picture has shown it.
@@ -31,7 +34,10 @@ pub fn visit(number: FloorNumber) {
 
 pub fn restart() { visit(@floor_number) }
 
-pub fn steer(direction: Direction) { @trip.move(direction) }
+pub fn steer(direction: Direction) {
+  @trip.move(direction)
+  if @purchase is some(purchase) { progress.record(purchase) }
+}
 
 pub fn undo() {
   @screen = :store

@@ -11,7 +11,6 @@
 }
 
 .wishes li { display: flex; gap: 0.6rem; align-items: center; }
-.wishes svg { flex: none; width: 4.6rem; }
 
 .tally { display: flex; margin: 0; text-align: center; }
 .tally div { flex: 1; }

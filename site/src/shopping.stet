@@ -3,7 +3,7 @@ import icons { Icon }
 import ./controls { Pad, Swipes }
 import ./game
 import ./rules/outcome { Outcome }
-import ./scene/gifts { GiftPicture }
+import ./scene/gifts { GiftPair }
 import ./scene/scene { Scene }
 
 pub view Shopping() {
@@ -55,10 +55,7 @@ view WishList() {
   <ul class="wishes">
     for i, gift in game.shop.gifts key i {
       <li>
-        <svg viewBox="-22 -22 86 44" aria-hidden="true">
-          <GiftPicture gift={gift}/>
-          <g transform="translate(42 0) scale(-1 1)"><GiftPicture gift={gift}/></g>
-        </svg>
+        <GiftPair gift={gift}/>
         if i == 0 { "One {gift.name} each" } else { "or one {gift.name} each" }
       </li>
     }

@@ -4,6 +4,7 @@ import ../game
 import ../rules/departments { FloorNumber }
 import ../rules/near_misses { NearMiss, find_near_misses }
 import ./overhead { Overhead }
+import ./receipt { Receipt }
 import ./tape { Tape }
 
 var tape = Tape.rewound()
@@ -56,6 +57,7 @@ pub view Replay() {
       <Transport/>
     </div>
     <aside class="panel">
+      if game.purchase is some(purchase) { <Receipt purchase={purchase}/> }
       <Incidents/>
       <Onward/>
     </aside>

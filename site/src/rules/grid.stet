@@ -1,4 +1,5 @@
 // The squares of a shop floor, and the mirror that runs down its middle column.
+import json { Json }
 
 pub const columns = 13
 pub const rows = 8
@@ -12,6 +13,8 @@ pub table Direction | dx: Int | dy: Int {
   down              | 0       | 1
   right             | 1       | 0
 }
+
+pub Direction is Json
 
 pub fn Direction.mirrored(self) -> Direction {
   claim result.dx == -@dx and result.dy == @dy

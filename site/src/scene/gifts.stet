@@ -13,6 +13,13 @@ pub view GiftPicture(gift: Gift) {
   </g>
 }
 
+pub view GiftPair(gift: Gift) {
+  <svg viewBox="-22 -22 88 44" width="76" aria-hidden="true">
+    <GiftPicture gift={gift}/>
+    <g transform="translate(44 0) scale(-1 1)"><GiftPicture gift={gift}/></g>
+  </svg>
+}
+
 // Each shape is a color and an outline, from back to front.
 fn shapes(gift: Gift) -> List<(Literal, Literal)> {
   match gift {
