@@ -6,11 +6,13 @@ import ./game
 import ./replay/replay { Replay }
 import ./shopping { Shopping }
 
-type Command = undo | restart
+type Command = undo | restart | hint | differences
 
 live commands = [
   shortcuts.Command { id: Command.undo, label: "Undo a move", keys: "z" },
   shortcuts.Command { id: Command.restart, label: "Restart the floor", keys: "r" },
+  shortcuts.Command { id: Command.hint, label: "Get a hint", keys: "h" },
+  shortcuts.Command { id: Command.differences, label: "Show the differences", keys: "x" },
 ]
 
 var listener = shortcuts.Listener()
@@ -19,6 +21,8 @@ fn press(event: KeyEvent) {
   match @listener.press(event, @commands) {
     some(:undo) => game.undo()
     some(:restart) => game.restart()
+    some(:hint) => game.ask_for_hint()
+    some(:differences) => game.toggle_differences()
     none => controls.steer_by_key(event)
   }
 }

@@ -1,5 +1,6 @@
 // The game that's being played. A move changes the trip at once, and the picture then catches up.
 import ./progress
+import ./rules/advice { Advice, advise }
 import ./rules/bag { Purchase }
 import ./rules/departments { FloorNumber, department }
 import ./rules/grid { Direction }
@@ -17,6 +18,17 @@ pub var trip = Trip(department(@floor_number).floor())
 // How many ticks the picture has shown.
 pub var time = 0.0
 
+pub var shows_differences = false
+
+// A hint is kept with the trip that it was given for, and only shows while that's the trip.
+var advice: (Trip, Advice?)? = none
+
+pub live hint: Advice? = if @advice is some((asked_on, given)) and asked_on == @trip {
+  given
+} else {
+  none
+}
+
 pub live shop = department(@floor_number)
 pub live moves = @trip.route().size
 pub live purchase = Purchase.ending(@floor_number, @trip)
@@ -30,6 +42,7 @@ pub fn visit(number: FloorNumber) {
   @floor_number = number
   @trip = Trip(department(number).floor())
   @time = 0.0
+  @advice = none
 }
 
 pub fn restart() { visit(@floor_number) }
@@ -44,6 +57,10 @@ pub fn undo() {
   @trip.undo()
   @time = min(@time, F64(@trip.last_tick()))
 }
+
+pub fn ask_for_hint() { @advice = (@trip, advise(@trip)) }
+
+pub fn toggle_differences() { @shows_differences = not @shows_differences }
 
 task catch_up {
   run while @is_moving

@@ -2,14 +2,16 @@
 import icons { Icon }
 import ./controls { Pad, Swipes }
 import ./game
+import ./rules/advice { Advice }
 import ./rules/outcome { Outcome }
 import ./scene/gifts { GiftPair }
+import ./scene/overlays { Differences, HintArrow }
 import ./scene/scene { Scene }
 
 pub view Shopping() {
   <div class="screen">
     <div class="stage">
-      <Swipes><Scene shop={game.shop} trip={game.trip} time={game.time}/></Swipes>
+      <Swipes><Store/></Swipes>
       <Caption/>
     </div>
     <aside class="panel">
@@ -25,6 +27,34 @@ pub view Shopping() {
       <div class="steering"><Pad/><Tools/></div>
     </aside>
   </div>
+}
+
+view Store() {
+  <Scene shop={game.shop} trip={game.trip} time={game.time}>
+    if game.shows_differences { <Differences floor={game.trip.floor}/> }
+    if game.hint is some(:go(direction, _)) {
+      <HintArrow from={game.trip.now().twins.ava.at} direction={direction}/>
+    }
+  </Scene>
+}
+
+live message: Text =
+  game.hint.map(advice_text) else announcement(game.outcome) else mismatch() else game.shop.tip
+
+fn advice_text(advice: Advice) -> Text {
+  match advice {
+    :go(direction, moves_left) => "Send Ava {direction.name}. From here, it can be done in {moves_left.with_noun("move", "moves")}."
+    :undo(moves) =>
+      "There's no way to the presents from here. Undo {moves.with_noun("move", "moves")}."
+  }
+}
+
+fn mismatch() -> Text? {
+  if game.is_moving { return none }
+  twins = game.trip.now().twins
+  :gift(hers) = game.trip.floor.tile(twins.ava.at) else return none
+  :gift(his) = game.trip.floor.tile(twins.otto.at) else return none
+  "A {hers.name} and a {his.name}? These two would never choose different things."
 }
 
 fn announcement(outcome: Outcome) -> Text? {
@@ -44,7 +74,7 @@ view Caption() {
     class.meeting={game.outcome.is_meeting()}
     class.sold={game.outcome is :bought(_)}
   >
-    <p role="status">{announcement(game.outcome) else game.shop.tip}</p>
+    <p role="status">{@message}</p>
     if game.outcome.is_meeting() {
       <button class="primary" autofocus on.click={game.undo()}>"Take it back"</button>
     }
@@ -69,6 +99,14 @@ view Tools() {
     </button>
     <button disabled={game.moves == 0} on.click={game.restart()}>
       <Icon name={icons.rotate_ccw}/>"Restart"
+    </button>
+    <button on.click={game.ask_for_hint()}><Icon name={icons.lightbulb}/>"Hint"</button>
+    <button
+      aria-pressed={game.shows_differences}
+      data-tip="Ring the squares that don't match their mirror images"
+      on.click={game.toggle_differences()}
+    >
+      <Icon name={icons.scan_search}/>"Differences"
     </button>
   </div>
 }

@@ -90,3 +90,34 @@ test "a held key doesn't get ahead of the picture" {
   tab.key_repeat("left")
   expect text_of(tab, "#moves") == "2"
 }
+
+test "a hint points the way from where Ava is, until she moves" {
+  tab = open_tab("/")
+  walk(tab, "UU")
+  tab.click("Hint")
+  expect caption(tab) == "Send Ava left. From here, it can be done in 7 moves."
+  expect tab.attribute(css(".hint"), "transform") == "translate(224,308) rotate(180)"
+  walk(tab, "R")
+  expect tab.count(css(".hint")) == 0
+  tab.press("h")
+  expect caption(tab) == "There's no way to the presents from here. Undo 1 move."
+}
+
+test "the differences are the odd counter, the two scarves, and the squares opposite them" {
+  tab = open_tab("/")
+  tab.click("Differences")
+  expect tab.count(css(".difference")) == 0
+  tab.click("Floor 2: Knitwear")
+  expect tab.count(css(".difference")) == 6
+  expect tab.count(css(".difference[transform='translate(576 280)']")) == 1
+  tab.press("x")
+  expect tab.count(css(".difference")) == 0
+}
+
+test "gifts of different kinds aren't a purchase, and the page says why" {
+  tab = open_tab("/")
+  tab.click("Floor 7: Toys")
+  walk(tab, "RUURUUUUDRRRRUURRUUD")
+  wait(3s)
+  expect caption(tab) == "A robot and a kite? These two would never choose different things."
+}
