@@ -21,6 +21,8 @@ h1 { font-size: clamp(1.1rem, 4.9vw, 1.65rem); letter-spacing: 0; }
 h1 span { color: var(--twin); font-style: italic; }
 h1 .otto { display: inline-block; margin-left: 0.15em; scale: -1 1; opacity: 0.75; }
 
+.extras { display: flex; gap: 0.3rem; }
+
 @media (max-width: 1020px) {
   main { padding-inline: 0.5rem; }
   header { padding: 0.6rem 0 0.2rem; }

@@ -1,8 +1,10 @@
+import icons { Icon }
 import widgets/shortcuts
 import widgets/tooltips
 import ./controls
 import ./elevator { Elevator }
 import ./game
+import ./help { Help }
 import ./replay/replay { Replay }
 import ./shopping { Shopping }
 
@@ -16,6 +18,7 @@ live commands = [
 ]
 
 var listener = shortcuts.Listener()
+var shows_help = false
 
 fn press(event: KeyEvent) {
   match @listener.press(event, @commands) {
@@ -36,10 +39,23 @@ view Page() {
         <span class="otto" aria-hidden="true">"Twice"</span>
       </h1>
       <Elevator/>
+      <div class="extras">
+        <button
+          class="icon"
+          aria-label="How to play"
+          data-tip="How to play"
+          on.click={@shows_help = true}
+        >
+          <Icon name={icons.circle_question_mark}/>
+        </button>
+      </div>
     </header>
     match game.screen {
       :store => <Shopping/>
       :replay => <Replay/>
+    }
+    if @shows_help {
+      <Help on.close={@shows_help = false}><shortcuts.Sheet commands={@commands}/></Help>
     }
     <tooltips.Tooltips/>
   </main>

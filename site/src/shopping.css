@@ -17,10 +17,14 @@
 .tally div + div { border-left: 1px solid var(--line); }
 .tally dd { margin: 0; font: 2rem var(--font-heading); }
 
+.notes { flex: 1 1 0; overflow-y: auto; }
+.notes p { margin-bottom: 0.8rem; font: italic 1.05rem / 1.35 var(--font-heading); }
+
 .steering { display: grid; gap: 1rem; margin-top: auto; }
 .tools { display: grid; grid-template-columns: 1fr 1fr; gap: 0.4rem; }
 .tools button { padding-inline: 0.4rem; touch-action: manipulation; }
 
 @media (max-width: 760px) {
   .steering { order: -1; }
+  .notes { flex: none; }
 }

@@ -2,6 +2,7 @@
 import icons { Icon }
 import ./controls { Pad, Swipes }
 import ./game
+import ./help { FloorLegend, story }
 import ./rules/advice { Advice }
 import ./rules/outcome { Outcome }
 import ./scene/gifts { GiftPair }
@@ -24,6 +25,10 @@ pub view Shopping() {
         <div><dt class="eyebrow">"Moves"</dt><dd id="moves">"{game.moves}"</dd></div>
         <div><dt class="eyebrow">"Par"</dt><dd id="par">"{game.shop.par}"</dd></div>
       </dl>
+      <div class="notes">
+        if game.floor_number == 1 { <p>{story}</p> }
+        <FloorLegend floor={game.trip.floor} hue={game.shop.hue}/>
+      </div>
       <div class="steering"><Pad/><Tools/></div>
     </aside>
   </div>

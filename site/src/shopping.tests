@@ -63,7 +63,7 @@ test "the elevator opens another floor, even in the middle of a step" {
   tab.click("Floor 12: Patisserie")
   expect stands_on(tab, "ava", 1, 7) and text_of(tab, "#par") == "28"
   expect tab.count(css(".display")) == 16 and tab.count(css(".counter")) == 4
-  expect tab.count(css(".walkway")) == 13 and tab.count(css(".coats")) == 1
+  expect tab.count(css(".scene .walkway")) == 13 and tab.count(css(".coats")) == 1
   expect tab.count(css(".shopper")) == 2 and tab.count(css(".mat [data-gift=cake]")) == 2
 }
 

@@ -22,7 +22,7 @@ pub view FixtureRow(floor: Floor, y: Row, hue: Int) {
   }
 }
 
-view Counter(hue: Int, variety: Int) {
+pub view Counter(hue: Int, variety: Int) {
   <rect y="50" width="64" height="9" fill="#0002"/>
   <rect y="36" width="64" height="18" fill="hsl({hue} 36% 48%)"/>
   <path d="M0 51H64M26 44h12" stroke="#f0d085" stroke-width="2"/>
@@ -47,7 +47,7 @@ view Counter(hue: Int, variety: Int) {
   }
 }
 
-view Display(hue: Int, variety: Int) {
+pub view Display(hue: Int, variety: Int) {
   <rect y="50" width="64" height="11" fill="#0003"/>
   <rect width="64" height="55" fill="#59382a"/>
   <rect x="5" y="4" width="54" height="45" fill="#2e1c19"/>
@@ -73,7 +73,7 @@ table goods(variety: Int) -> Str {
   else => "M-7 0v-7h14v7zM-5 -8v-6h10v6z"
 }
 
-view Coats() {
+pub view Coats() {
   <ellipse cx="32" cy="51" rx="31" ry="6" fill="#0002"/>
   <path d="M3 52V-14H61V52" fill="none" stroke="#b98c33" stroke-width="3" stroke-linejoin="round"/>
   for i, hue in [285, 160, 32] key i {

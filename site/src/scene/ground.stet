@@ -19,7 +19,7 @@ pub view Ground(floor: Floor) {
   <rect width={floor_width} height="7" fill="#0002"/>
 }
 
-view Polish() {
+pub view Polish() {
   <rect width={tile_width} height={tile_depth} fill="#a9e3d8" stroke="#dcf7f1"/>
   <path d="M6 56L38 0h13L19 56zM25 56L57 0h4L29 56z" fill="#fff6"/>
   <path class="glint" d="M15 8q1 6 7 7q-6 1 -7 7q-1 -6 -7 -7q6 -1 7 -7" fill="#fff"/>
@@ -32,7 +32,7 @@ pub table degrees(direction: Direction) -> Int {
   :up    => 270
 }
 
-view Walkway(direction: Direction) {
+pub view Walkway(direction: Direction) {
   (length, width) = if direction.dx == 0 {
     (tile_depth, tile_width)
   } else {
