@@ -1,6 +1,7 @@
 import icons { Icon }
 import widgets/shortcuts
 import widgets/tooltips
+import ./birthday { Birthday }
 import ./controls
 import ./elevator { Elevator }
 import ./game
@@ -21,6 +22,7 @@ var listener = shortcuts.Listener()
 var shows_help = false
 
 fn press(event: KeyEvent) {
+  if game.screen == :birthday { return }
   match @listener.press(event, @commands) {
     some(:undo) => game.undo()
     some(:restart) => game.restart()
@@ -40,23 +42,31 @@ view Page() {
       </h1>
       <Elevator/>
       <div class="extras">
-        <button
-          class="icon"
-          aria-label="How to play"
-          data-tip="How to play"
+        <IconButton
+          label="The birthday"
+          icon={icons.cake}
+          aria-pressed={game.screen == :birthday}
+          on.click={game.toggle_birthday()}
+        />
+        <IconButton
+          label="How to play"
+          icon={icons.circle_question_mark}
           on.click={@shows_help = true}
-        >
-          <Icon name={icons.circle_question_mark}/>
-        </button>
+        />
       </div>
     </header>
     match game.screen {
       :store => <Shopping/>
       :replay => <Replay/>
+      :birthday => <Birthday/>
     }
     if @shows_help {
       <Help on.close={@shows_help = false}><shortcuts.Sheet commands={@commands}/></Help>
     }
     <tooltips.Tooltips/>
   </main>
+}
+
+view IconButton(label: Str, icon: icons.Drawing, ...button) {
+  <button class="icon" aria-label={label} data-tip={label} ...><Icon name={icon}/></button>
 }

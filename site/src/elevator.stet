@@ -7,12 +7,12 @@ pub view Elevator() {
   <nav aria-label="Floors">
     for number in 1..=top_floor {
       name = department(number).name
-      stars = progress.stars_on(number)
+      stars = progress.best_on(number)?.stars() else 0
       <button
         aria-label="Floor {number}: {name}"
-        aria-current={number == game.floor_number}
+        aria-current={number == game.floor_number and game.screen != :birthday}
         data-tip="{name}, {stars} of 3 stars"
-        on.click={game.visit(number)}
+        on.click={game.take_elevator(number)}
       >
         "{number}"
         if stars > 0 { <span class="stars">{"★".repeat(stars)}</span> }

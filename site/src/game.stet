@@ -9,7 +9,7 @@ import ./rules/trip { Trip }
 
 const ticks_a_second = 6.0
 
-pub type Screen = store | replay
+pub type Screen = store | replay | birthday
 
 pub var screen = Screen.store
 pub var floor_number: FloorNumber = progress.first_unfinished_floor() else 1
@@ -43,6 +43,22 @@ pub fn visit(number: FloorNumber) {
   @trip = Trip(department(number).floor())
   @time = 0.0
   @advice = none
+}
+
+// The button for this floor goes back to a trip that's unfinished, and doesn't throw it away.
+pub fn take_elevator(number: FloorNumber) {
+  if number == @floor_number and @purchase is none { @screen = :store } else { visit(number) }
+}
+
+pub fn toggle_birthday() {
+  @screen = if @screen == :birthday { :store } else { :birthday }
+}
+
+pub fn review(bought: Purchase) {
+  @floor_number = bought.floor_number
+  @trip = bought.trip
+  @time = F64(@trip.last_tick())
+  @screen = :replay
 }
 
 pub fn restart() { visit(@floor_number) }

@@ -9,13 +9,13 @@ pub live purchases = @saved.value.purchases()
 
 pub fn record(purchase: Purchase) { @saved.change(it => it.keep(purchase)) }
 
-pub fn stars_on(floor_number: FloorNumber) -> Int {
-  @purchases.first_where(purchase => purchase.floor_number == floor_number)?.stars() else 0
+pub fn best_on(floor_number: FloorNumber) -> Purchase? {
+  @purchases.first_where(purchase => purchase.floor_number == floor_number)
 }
 
 pub fn first_unfinished_floor() -> FloorNumber? {
   for floor_number in 1..=top_floor {
-    if stars_on(floor_number) == 0 { return floor_number }
+    if best_on(floor_number) is none { return floor_number }
   }
 
   none

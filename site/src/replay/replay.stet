@@ -116,6 +116,8 @@ view Onward() {
     <button on.click={game.restart()}>"Try again"</button>
     if FloorNumber.of(game.floor_number + 1) is some(next) {
       <button class="primary" autofocus on.click={game.visit(next)}>"Next floor"</button>
+    } else {
+      <button class="primary" autofocus on.click={game.toggle_birthday()}>"Unwrap them"</button>
     }
   </div>
 }
