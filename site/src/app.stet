@@ -8,6 +8,7 @@ import ./game
 import ./help { Help }
 import ./replay/replay { Replay }
 import ./shopping { Shopping }
+import ./sound
 
 type Command = undo | restart | hint | differences
 
@@ -47,6 +48,11 @@ view Page() {
           icon={icons.cake}
           aria-pressed={game.screen == :birthday}
           on.click={game.toggle_birthday()}
+        />
+        <IconButton
+          label={if sound.is_muted { "Turn sound on" } else { "Turn sound off" }}
+          icon={if sound.is_muted { icons.volume_x } else { icons.volume_2 }}
+          on.click={sound.toggle()}
         />
         <IconButton
           label="How to play"

@@ -40,6 +40,9 @@ test "doing what the hints say finishes every floor in par" {
   set_time_limit(120s)
   tab = open_tab("/")
   tab.set_frame_rate(10)
+
+  // Sound would move this long test to Chromium, where it's several times slower.
+  tab.click("Turn sound off")
   for number in 1..=top_floor {
     for _ in 0..department(number).par {
       tab.press("h")
