@@ -2,7 +2,9 @@
 
 .pad {
   display: grid;
-  grid-template: ". up ." 3.2rem "left down right" 3.2rem / 4.4rem 4.4rem 4.4rem;
+  grid-template-areas: ". up ." "left down right";
+  grid-auto-columns: 4.4rem;
+  grid-auto-rows: var(--key-height, 3.2rem);
   gap: 0.4rem;
   justify-content: center;
 }

@@ -26,3 +26,9 @@ button[aria-current="true"] {
 @media (max-width: 1020px) {
   nav { order: 1; width: 100%; justify-content: safe center; padding: 0.3rem 0 1rem; overflow-x: auto; }
 }
+
+@media (max-width: 500px) {
+  nav { gap: 0.1rem; justify-content: space-between; }
+  button { width: 1.75rem; height: 1.75rem; font-size: 0.85rem; }
+  .stars { font-size: 0.55rem; }
+}

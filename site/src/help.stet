@@ -36,7 +36,7 @@ view Legend(features: [Feature], hue: Int) {
   <ul class="legend">
     for feature in features {
       <li>
-        <svg viewBox="0 -18 64 80" aria-hidden="true">
+        <svg viewBox="0 -18 64 86" aria-hidden="true">
           match feature {
             :counter => <Counter hue={hue} variety={0}/>
             :display => <Display hue={hue} variety={0}/>

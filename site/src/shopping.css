@@ -17,14 +17,21 @@
 .tally div + div { border-left: 1px solid var(--line); }
 .tally dd { margin: 0; font: 2rem var(--font-heading); }
 
-.notes { flex: 1 1 0; overflow-y: auto; }
 .notes p { margin-bottom: 0.8rem; font: italic 1.05rem / 1.35 var(--font-heading); }
 
 .steering { display: grid; gap: 1rem; margin-top: auto; }
 .tools { display: grid; grid-template-columns: 1fr 1fr; gap: 0.4rem; }
 .tools button { padding-inline: 0.4rem; touch-action: manipulation; }
 
+@media (min-width: 761px) and (max-height: 780px), (min-width: 761px) and (max-width: 1240px) {
+  .panel { gap: 0.5rem; padding-block: 0.7rem; }
+  .wishes { padding-block: 0.15rem; }
+  .tally div { display: flex; gap: 0.5rem; align-items: baseline; justify-content: center; }
+  .tally dd { font-size: 1.5rem; }
+  .notes p { margin-bottom: 0.2rem; font-size: 0.95rem; }
+  .steering { --key-height: 2.4rem; gap: 0.5rem; }
+}
+
 @media (max-width: 760px) {
   .steering { order: -1; }
-  .notes { flex: none; }
 }

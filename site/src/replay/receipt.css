@@ -6,7 +6,7 @@
   padding: 0.8rem 1.1rem 1rem;
   background: var(--cream);
   color: var(--ink);
-  mask: conic-gradient(from -45deg at bottom, #0000 90deg, #000 0) 50% / 14px 100%;
+  mask: conic-gradient(from -45deg at bottom, #000 90deg, #0000 0) 50% / 14px 100%;
   animation: print 0.7s steps(7);
 }
 

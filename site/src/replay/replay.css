@@ -48,7 +48,8 @@ li button {
   outline-offset: -2px;
 }
 
-li button:hover, li button[aria-current="true"] { background: #ffd23f2b; }
+li button:hover { background: #fff1; }
+li button[aria-current="true"] { background: #ffd23f2b; }
 li small { margin-left: auto; color: var(--faint); font-size: 0.72rem; white-space: nowrap; }
 
 li b {

@@ -68,7 +68,7 @@ const directory: List<Department> = [
   },
   Department {
     name: "Sports",
-    hue: 200,
+    hue: 300,
     gifts: [:skate],
     par: 11,
     tip: "This floor has just been polished. Whoever steps on the shine slides until it ends, or until something is in the way.",
@@ -136,7 +136,7 @@ const directory: List<Department> = [
   },
   Department {
     name: "China",
-    hue: 220,
+    hue: 230,
     gifts: [:teapot],
     par: 18,
     tip: "Somebody has polished the floor of the china department. A counter makes a good brake.",
@@ -170,7 +170,7 @@ const directory: List<Department> = [
   },
   Department {
     name: "Clocks",
-    hue: 180,
+    hue: 30,
     gifts: [:clock],
     par: 22,
     tip: "There's one gap in the counters, and both twins have to get through it. Timing is everything.",

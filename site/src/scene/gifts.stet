@@ -54,8 +54,8 @@ fn shapes(gift: Gift) -> List<(Literal, Literal)> {
       ("#ffe08a", "M-7 -10h5v5h-5zM2 -10h5v5h-5zM-4 4h8v6h-8z"),
     ]
     :hat => [
-      ("#efc877", "M-20 7a20 8 0 0 0 40 0a20 8 0 0 0 -40 0z"),
-      ("#f7dc9d", "M-11 5c-2 -25 24 -25 22 0z"),
+      ("#2f9c95", "M-20 7a20 8 0 0 0 40 0a20 8 0 0 0 -40 0z"),
+      ("#4fc2b8", "M-11 5c-2 -25 24 -25 22 0z"),
       ("#d8456b", "M-11 -1q11 5 22 0v6q-11 6 -22 0z"),
     ]
     :cactus => [

@@ -18,7 +18,7 @@ pub view Shopper(who: Who, pose: Pose, floor: Floor, frame: Frame) {
 
   <g class="shopper {who.name}" transform="translate({x} {y})" data-facing={pose.facing.name}>
     <ellipse class="footing" rx="19" ry="8"/>
-    <g class={mood.name}>
+    <g class={mood.name} class.hiding={floor.tile(cell) == :coats}>
       <Figure
         who={who}
         facing={if mood == :delighted { :down } else { pose.facing }}
