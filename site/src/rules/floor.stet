@@ -31,6 +31,13 @@ pub fn Floor.tile(self, cell: Cell) -> Tile { @tiles[cell.y * columns + cell.x] 
 
 // Where a step leads, or none if a wall or a fixture is in the way.
 pub fn Floor.way_on(self, from: Cell, direction: Direction) -> Cell? {
+  claim every to: Cell {
+    (result == to)
+      == (to.x == from.x + direction.dx
+        and to.y == from.y + direction.dy
+        and @tile(to) is not :counter | :display)
+  }
+
   next = try from.neighbor(direction)
   if @tile(next).blocks_walking() { none } else { next }
 }

@@ -27,6 +27,10 @@ fn Twin.step(self, floor: Floor, control: Control) -> Twin {
   claim (result.at.x - @at.x).abs() + (result.at.y - @at.y).abs() <= 1
   claim result.at == @at or not floor.tile(result.at).blocks_walking()
 
+  // Only polish and walkways carry a twin, and nobody moves unless they're carried or steered.
+  claim result.drift is none or floor.tile(result.at) is :polish | :walkway(_)
+  claim if @drift is none and control is none { result == self }
+
   // A twin whom the store leaves alone goes where they're told.
   claim if @drift is none and control is some(direction) {
     result.at == (floor.way_on(@at, direction) else @at)

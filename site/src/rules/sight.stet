@@ -3,7 +3,7 @@ import ./floor { Floor }
 import ./grid { Cell }
 import ./motion { Twin }
 
-// A twin sees about five and a half squares.
+// A twin sees five and a half squares.
 pub const sight_squared = 30
 
 pub fn distance_squared(a: Cell, b: Cell) -> Int {
@@ -26,6 +26,10 @@ pub fn faces(twin: Twin, cell: Cell) -> Bool {
 }
 
 pub fn is_in_view(twin: Twin, cell: Cell) -> Bool {
+  spec dx = cell.x - twin.at.x
+  spec dy = cell.y - twin.at.y
+  claim result == (faces(twin, cell) and 4 * (dx * dx + dy * dy) <= 11 * 11)
+
   faces(twin, cell) and distance_squared(twin.at, cell) <= sight_squared
 }
 
