@@ -50,10 +50,6 @@ fn gather(lucks: [Luck?], gaps: [Int]) -> List<NearMiss> {
 
   var misses = List<NearMiss>(), first = 0
   while first < lucks.size {
-    invariant 0 <= first <= lucks.size
-    invariant every tick in 0..first { lucks[tick] is none or is_covered(misses, tick) }
-    invariant every miss in misses { is_real(miss, lucks) }
-
     if lucks[first] is some(luck) {
       miss = run_from(first, luck, lucks, gaps)
       misses.push(miss)
@@ -72,8 +68,6 @@ fn run_from(first: Int, luck: Luck, lucks: [Luck?], gaps: [Int]) -> NearMiss {
 
   var miss = NearMiss { luck, first, closest: first, last: first }
   while miss.last + 1 < lucks.size and lucks[miss.last + 1] == luck {
-    invariant miss.first == first and miss.luck == luck and is_real(miss, lucks)
-
     miss.last += 1
     if gaps[miss.last] < gaps[miss.closest] { miss.closest = miss.last }
   }

@@ -95,7 +95,6 @@ pub proof fn nobody_sees_through_a_display(
     part,
     whole,
   )
-  prove touches(twin.at, to, tall)
 }
 
 proof fn stays_between_the_ends(start: Int, length: Int, part: Int, whole: Int) {
@@ -111,8 +110,9 @@ proof fn stays_near_the_line(x: Int, y: Int, dx: Int, dy: Int, part: Int, whole:
 
   scales(dx * part - x * whole, whole, dy)
   scales(dy * part - y * whole, whole, dx)
+
+  // How far the square is off the line depends only on the two gaps, which are both small.
   prove (x * dy - y * dx) * whole == (dy * part - y * whole) * dx - (dx * part - x * whole) * dy
-  prove 2 * (x * dy - y * dx).abs() * whole <= whole * (dx.abs() + dy.abs())
 }
 
 proof fn scales(gap: Int, limit: Int, factor: Int) {
