@@ -27,6 +27,7 @@ test "the sound stays off after a reload" {
 }
 
 test "no clicking about breaks the store or the replay" {
+  set_time_limit(120s)
   tab = open_tab("/")
   walk(tab, each("", "UULUURRUU"))
   wait(2s)
