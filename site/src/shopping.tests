@@ -121,3 +121,21 @@ test "gifts of different kinds aren't a purchase, and the page says why" {
   wait(3s)
   expect caption(tab) == "A robot and a kite? These two would never choose different things."
 }
+
+test "a walkway carries a twin the way that its arrows point" {
+  tab = open_tab("/")
+  tab.click("Floor 5: Travel")
+  ahead_of_ava = css(".scene [transform='translate(128 336)'] .walkway")
+  expect tab.attribute(ahead_of_ava, "transform") == "translate(32 28) rotate(180)"
+  walk(tab, "U")
+  expect stands_on(tab, "ava", 0, 6) and text_of(tab, "#moves") == "1"
+}
+
+test "when just one twin sees the other, the page shows which" {
+  tab = open_tab("/")
+  tab.click("Floor 5: Travel")
+  walk(tab, "RRUUURU")
+  expect stands_on(tab, "ava", 4, 3) and stands_on(tab, "otto", 7, 0)
+  expect caption(tab) == "“Otto? Is that you?” Ava spotted her brother."
+  expect tab.count(css(".ava .alarm")) == 1 and tab.count(css(".otto .alarm")) == 0
+}

@@ -35,6 +35,10 @@ test "each near miss is listed, and choosing one stops the tape there" {
   tab.click(css(".incidents li:last-child button"))
   wait(3s)
   expect text_of(tab, "#tick") == "Tick 10 of 13" and tab.count(css(".marker")) == 2
+  expect text_of(tab, ".marker text") == "1|2"
+
+  // Otto's nose is against the display, so he sees only his own square.
+  expect tab.attribute(css(".seen.otto"), "d") == "M420,180m-30 -30h60v60h-60z"
   expect tab.attribute(css(".blip.otto"), "transform") == "translate(420 180)"
 }
 
