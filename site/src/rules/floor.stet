@@ -26,8 +26,14 @@ pub fn Tile.blocks_sight(self) -> Bool { self is :display | :coats }
 // Ava comes in at the entrance, and Otto at its mirror image.
 pub type Floor { tiles: List<Tile>, pub readonly entrance: Cell }
   claim @tiles.size == columns * rows
+  // Each twin has a square of their own to come in on, and can stand still there.
+  claim @entrance != @entrance.mirrored()
+  claim @tiles[index_of(@entrance)] == :carpet
+  claim @tiles[index_of(@entrance.mirrored())] is not :counter | :display | :walkway(_)
 
-pub fn Floor.tile(self, cell: Cell) -> Tile { @tiles[cell.y * columns + cell.x] }
+fn index_of(cell: Cell) -> Int { cell.y * columns + cell.x }
+
+pub fn Floor.tile(self, cell: Cell) -> Tile { @tiles[index_of(cell)] }
 
 // Where a step leads, or none if a wall or a fixture is in the way.
 pub fn Floor.way_on(self, from: Cell, direction: Direction) -> Cell? {
@@ -51,7 +57,7 @@ pub fn Floor.is_symmetrical_at(self, cell: Cell) -> Bool {
 }
 
 // Reads a plan that has a character for each square. `A` is the entrance, and the digits from 1
-// stand for the kinds in `gifts`.
+// stand for the kinds in `gifts`. A plan is refused if it leaves Otto nowhere to come in.
 pub fn Floor.parse(plan: Str, gifts: [Gift]) -> Floor? {
   lines = plan.lines()
   if lines.any(line => line.size != columns) { return none }
@@ -65,7 +71,10 @@ pub fn Floor.parse(plan: Str, gifts: [Gift]) -> Floor? {
   }
 
   if tiles.size != columns * rows { return none }
-  Floor { tiles, entrance: try entrance }
+  door = try entrance
+  if door == door.mirrored() or tiles[index_of(door)] != :carpet { return none }
+  if tiles[index_of(door.mirrored())] is :counter | :display | :walkway(_) { return none }
+  Floor { tiles, entrance: door }
 }
 
 fn parse_tile(symbol: u8, gifts: [Gift]) -> Tile? {

@@ -19,6 +19,14 @@ test "a faulty plan is refused" {
   expect Floor.parse("A1...........", [:cake]) is none
 }
 
+test "a plan is refused if it starts the twins on one square, or Otto where he can't stand" {
+  rest = "\n.............".repeat(7)
+  expect Floor.parse(".....A.......{rest}", []) is not none
+  expect Floor.parse(".......A.....{rest}", []) is not none
+  first_line = each("......A......", "A...........#", "A...........=", "A...........v")
+  expect Floor.parse("{first_line}{rest}", []) is none
+}
+
 test "walls, counters and displays stop a step, and coats don't" {
   floor = sketch(["=.#", ".%"])
   expect Direction.all.filter_map(direction => floor.way_on(at(1, 0), direction)) == [at(1, 1)]

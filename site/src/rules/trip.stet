@@ -3,6 +3,7 @@ import ./floor { Floor }
 import ./grid { Direction }
 import ./motion { Control, Twins }
 import ./outcome { Outcome, judge }
+import ./sight { sees }
 
 // A ring of walkways would never let go, so a move ends after this many ticks at the latest.
 const longest_ride = 100
@@ -11,6 +12,9 @@ const longest_ride = 100
 pub data Frame { control: Control = none, twins: Twins, outcome: Outcome = :shopping }
 
 fn Frame.next(self, floor: Floor, control: Control) -> Frame {
+  claim result.control == control and result.twins == @twins.tick(floor, control)
+  claim result.outcome == judge(floor, @twins, result.twins)
+
   twins = @twins.tick(floor, control)
   Frame { control, twins, outcome: judge(floor, @twins, twins) }
 }
@@ -30,12 +34,24 @@ pub fn Frame.after_move(self, floor: Floor, direction: Direction) -> Frame {
 
 pub type Trip { pub readonly floor: Floor, pub readonly frames: List<Frame> }
   claim @frames.size > 0 and @frames[0] == Frame { twins: Twins.entering(@floor) }
+  // The first frame isn't judged as it's made, since nothing can have happened by then.
+  claim @frames[0].outcome == judge(@floor, @frames[0].twins, @frames[0].twins)
   // Each frame comes from the last by the rules, and nothing follows a meeting or a purchase.
   claim every tick in 1..@frames.size {
     @frames[tick - 1].outcome == :shopping
       and @frames[tick] == @frames[tick - 1].next(@floor, @frames[tick].control)
   }
   claim every frame in @frames { frame.twins.otto.facing == frame.twins.ava.facing.mirrored() }
+  // No meeting goes unnoticed, on any tick.
+  claim every frame in @frames {
+    frame.outcome.is_meeting() or are_unaware(@floor, frame.twins)
+  }
+
+spec fn are_unaware(floor: Floor, twins: Twins) -> Bool {
+  twins.ava.at != twins.otto.at
+    and not sees(floor, twins.ava, twins.otto.at)
+    and not sees(floor, twins.otto, twins.ava.at)
+}
 
 pub fn Trip.new(take floor: Floor) -> Trip {
   twins = Twins.entering(floor)
