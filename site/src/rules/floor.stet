@@ -53,6 +53,11 @@ pub fn Tile.mirrored(self) -> Tile {
 }
 
 pub fn Floor.is_symmetrical_at(self, cell: Cell) -> Bool {
+  claim result == match (@tile(cell), @tile(cell.mirrored())) {
+    (:walkway(here), :walkway(there)) => here.dx == -there.dx and here.dy == there.dy
+    (here, there) => here == there
+  }
+
   @tile(cell.mirrored()) == @tile(cell).mirrored()
 }
 

@@ -28,7 +28,11 @@ pub fn Direction.mirrored(self) -> Direction {
 
 pub data Cell { x: Column, y: Row }
 
-pub fn Cell.mirrored(self) -> Cell { Cell { x: columns - 1 - @x, y: @y } }
+pub fn Cell.mirrored(self) -> Cell {
+  claim result.x + @x == columns - 1 and result.y == @y
+
+  Cell { x: columns - 1 - @x, y: @y }
+}
 
 // This is none where the wall is.
 pub fn Cell.neighbor(self, direction: Direction) -> Cell? {

@@ -19,7 +19,12 @@ pub fn Twins.get(self, who: Who) -> Twin {
   if who == :ava { @ava } else { @otto }
 }
 
-pub fn mirror(control: Control) -> Control { (try control).mirrored() }
+pub fn mirror(control: Control) -> Control {
+  claim (result == :left) == (control == :right) and (result == :right) == (control == :left)
+  claim if control != :left and control != :right { result == control }
+
+  (try control).mirrored()
+}
 
 fn Twin.step(self, floor: Floor, control: Control) -> Twin {
   // The store can stop a twin or carry one along, but only the control turns them.
@@ -35,6 +40,24 @@ fn Twin.step(self, floor: Floor, control: Control) -> Twin {
   claim if @drift is none and control is some(direction) {
     result.at == (floor.way_on(@at, direction) else @at)
   }
+
+  // A twin who's being carried goes that way, whatever they're told.
+  claim if @drift is some(direction) { result.at == (floor.way_on(@at, direction) else @at) }
+
+  // A walkway that they've come onto carries them its own way, and polish the way that they came.
+  // Both let go only when something is in the way.
+  claim every onward: Direction {
+    (result.drift == onward)
+      == (result.at != @at
+        and floor.way_on(result.at, onward) is not none
+        and match floor.tile(result.at) {
+          :walkway(direction) => direction == onward
+          :polish => result.at.x - @at.x == onward.dx and result.at.y - @at.y == onward.dy
+          else => false
+        })
+  }
+
+  claim if is_on_sound_footing(floor, self) { is_on_sound_footing(floor, result) }
 
   standing = Twin { at: @at, facing: control else @facing }
   heading = (if @drift is none { control } else { @drift }) else return standing
@@ -53,6 +76,9 @@ fn drift_after(floor: Floor, at: Cell, heading: Direction) -> Direction? {
 }
 
 pub fn Twins.entering(floor: Floor) -> Twins {
+  claim result.ava == Twin { at: floor.entrance, facing: :up, drift: none }
+  claim are_reflections(result)
+
   Twins { ava: Twin { at: floor.entrance }, otto: Twin { at: floor.entrance.mirrored() } }
 }
 
@@ -63,7 +89,22 @@ pub fn Twins.tick(self, floor: Floor, control: Control) -> Twins {
   Twins { ava: @ava.step(floor, control), otto: @otto.step(floor, mirror(control)) }
 }
 
-pub fn Twins.are_drifting(self) -> Bool { @ava.drift is not none or @otto.drift is not none }
+pub fn Twins.are_drifting(self) -> Bool {
+  claim result == not (@ava.drift is none and @otto.drift is none)
+
+  @ava.drift is not none or @otto.drift is not none
+}
+
+// Nobody is inside a fixture, is carried into one, or stands still on a walkway that's running.
+pub spec fn is_on_sound_footing(floor: Floor, twin: Twin) -> Bool {
+  if twin.drift is some(onward) and floor.way_on(twin.at, onward) is none { return false }
+  match floor.tile(twin.at) {
+    :counter | :display => false
+    :walkway(onward) if floor.way_on(twin.at, onward) is not none => twin.drift == onward
+    :polish => true
+    else => twin.drift is none
+  }
+}
 
 spec fn are_reflections(twins: Twins) -> Bool {
   twins.otto.at == twins.ava.at.mirrored()
@@ -92,4 +133,12 @@ pub proof fn only_the_store_makes_them_differ(floor: Floor, twins: Twins, contro
   spec next = twins.tick(floor, control)
   claim next.otto.at.x - twins.otto.at.x == twins.ava.at.x - next.ava.at.x
   claim next.otto.at.y - twins.otto.at.y == next.ava.at.y - twins.ava.at.y
+}
+
+// Neither twin has a will of their own. Put each where the other was, with the controls swapped
+// too, and each does just what the other did.
+pub proof fn the_store_treats_them_alike(floor: Floor, twins: Twins, control: Control) {
+  spec next = twins.tick(floor, control)
+  claim Twins { ava: twins.otto, otto: twins.ava }.tick(floor, mirror(control))
+    == Twins { ava: next.otto, otto: next.ava }
 }

@@ -97,6 +97,40 @@ pub proof fn nobody_sees_through_a_display(
   )
 }
 
+// The converse: if a twin doesn't see a square that's in view, the line to it really does have a
+// point in a display or the coats.
+pub proof fn only_a_display_hides_anyone(floor: Floor, twin: Twin, to: Cell) {
+  require is_in_view(twin, to) and not sees(floor, twin, to)
+  claim any tall: Cell {
+    floor.tile(tall) is :display | :coats and any part in 0..=paces(twin.at, to) {
+      is_in_square(tall, twin.at, to, part, max(paces(twin.at, to), 1))
+    }
+  }
+
+  if obstruction(floor, twin.at, to) is some(tall) { meets_what_it_touches(twin.at, to, tall) }
+}
+
+// Whether the point that's `part / whole` of the way along a line is in a square, or on its edge.
+spec fn is_in_square(square: Cell, from: Cell, to: Cell, part: Int, whole: Int) -> Bool {
+  2 * ((from.x - square.x) * whole + (to.x - from.x) * part).abs() <= whole
+    and 2 * ((from.y - square.y) * whole + (to.y - from.y) * part).abs() <= whole
+}
+
+spec fn paces(from: Cell, to: Cell) -> Int { (to.x - from.x).abs() + (to.y - from.y).abs() }
+
+proof fn meets_what_it_touches(from: Cell, to: Cell, square: Cell) {
+  require touches(from, to, square)
+  claim 0 <= paces(from, square) <= paces(from, to)
+  claim is_in_square(square, from, to, paces(from, square), max(paces(from, to), 1))
+}
+
+// A line is as clear from one end as from the other.
+pub proof fn a_clear_line_works_both_ways(floor: Floor, from: Cell, to: Cell) {
+  claim is_clear(floor, from, to) == is_clear(floor, to, from)
+
+  prove every cell: Cell { touches(from, to, cell) == touches(to, from, cell) }
+}
+
 proof fn stays_between_the_ends(start: Int, length: Int, part: Int, whole: Int) {
   require 0 <= part <= whole and whole > 0
   require 2 * (start * whole + length * part).abs() <= whole

@@ -1,7 +1,7 @@
 // A visit to one floor, with every tick so far. The game and its replay are both drawn from this.
 import ./floor { Floor }
 import ./grid { Direction }
-import ./motion { Control, Twins }
+import ./motion { Control, Twins, is_on_sound_footing }
 import ./outcome { Outcome, judge }
 import ./sight { sees }
 
@@ -42,6 +42,9 @@ pub type Trip { pub readonly floor: Floor, pub readonly frames: List<Frame> }
       and @frames[tick] == @frames[tick - 1].next(@floor, @frames[tick].control)
   }
   claim every frame in @frames { frame.twins.otto.facing == frame.twins.ava.facing.mirrored() }
+  claim every frame in @frames {
+    is_on_sound_footing(@floor, frame.twins.ava) and is_on_sound_footing(@floor, frame.twins.otto)
+  }
   // No meeting goes unnoticed, on any tick.
   claim every frame in @frames {
     frame.outcome.is_meeting() or are_unaware(@floor, frame.twins)
