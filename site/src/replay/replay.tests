@@ -42,6 +42,21 @@ test "each near miss is listed, and choosing one stops the tape there" {
   expect tab.attribute(css(".blip.otto"), "transform") == "translate(420 180)"
 }
 
+test "left to play, the tape holds where each near miss is closest, and nowhere else" {
+  tab = open_tab("/")
+  walk(tab, "LRUULUURRRLUU")
+  wait(1500ms)
+  var shown = List<Text>()
+  for _ in 0..40 {
+    shown.push(text_of(tab, "#tick"))
+    wait(200ms)
+  }
+
+  ticks = List.filled_by(12, index => index + 1)
+  held = ticks.filter(tick => shown.count(text => text == "Tick {tick} of 13") > 4)
+  expect held == [2, 10] and shown.last() == "Tick 13 of 13"
+}
+
 test "the tape can be wound, paused and played again from its end" {
   tab = buy_perfume()
   tab.type("Position in the replay", "9")

@@ -1,6 +1,8 @@
 // A near miss is a stretch of a trip in which just one thing kept the twins from being spotted.
 import ./floor { Floor }
-import ./sight { distance_squared, faces, obstruction, sees, sight_squared }
+import ./grid { Cell }
+import ./motion { Twins }
+import ./sight { distance_squared, faces, is_clear, obstruction, sees, sight_squared, touches }
 import ./trip { Frame, Trip }
 
 // This is about one square further than a twin can see.
@@ -19,6 +21,9 @@ pub fn luck_in(floor: Floor, frame: Frame) -> Luck? {
       and not sees(floor, frame.twins.otto, frame.twins.ava.at)
   }
 
+  claim (result is none) == not is_close_call(floor, frame)
+  claim if result is some(luck) { is_true_of(luck, floor, frame.twins) }
+
   if frame.outcome.is_meeting() { return none }
   (ava, otto) = (frame.twins.ava, frame.twins.otto)
   is_faced = faces(ava, otto.at) or faces(otto, ava.at)
@@ -31,7 +36,47 @@ pub fn luck_in(floor: Floor, frame: Frame) -> Luck? {
   }
 }
 
-fn gap_squared(frame: Frame) -> Int { distance_squared(frame.twins.ava.at, frame.twins.otto.at) }
+// Three things can keep the twins from being spotted. It's a close call if just one of them did,
+// and they're no more than a square out of range.
+spec fn is_close_call(floor: Floor, frame: Frame) -> Bool {
+  (ava, otto) = (frame.twins.ava, frame.twins.otto)
+  is_hidden = not is_clear(floor, ava.at, otto.at)
+  is_overlooked = not faces(ava, otto.at) and not faces(otto, ava.at)
+  is_out_of_range = not are_within(frame.twins, half_squares: 11)
+  not frame.outcome.is_meeting()
+    and [is_hidden, is_overlooked, is_out_of_range].count(saves => saves) == 1
+    and are_within(frame.twins, half_squares: 13)
+}
+
+// Whether what the replay says has saved them really has.
+spec fn is_true_of(luck: Luck, floor: Floor, twins: Twins) -> Bool {
+  (ava, otto) = (twins.ava, twins.otto)
+  match luck {
+    :display => any cell: Cell {
+      touches(ava.at, otto.at, cell) and floor.tile(cell) == :display
+    }
+    :coats => any cell: Cell {
+      touches(ava.at, otto.at, cell) and floor.tile(cell) == :coats
+    }
+    :looking_away => not faces(ava, otto.at) and not faces(otto, ava.at)
+    :too_far => not are_within(twins, half_squares: 11)
+  }
+}
+
+spec fn are_within(twins: Twins, half_squares: Int) -> Bool {
+  4 * exact_gap_squared(twins) <= half_squares * half_squares
+}
+
+spec fn exact_gap_squared(twins: Twins) -> Int {
+  (dx, dy) = (twins.ava.at.x - twins.otto.at.x, twins.ava.at.y - twins.otto.at.y)
+  dx * dx + dy * dy
+}
+
+fn gap_squared(frame: Frame) -> Int {
+  claim result == exact_gap_squared(frame.twins)
+
+  distance_squared(frame.twins.ava.at, frame.twins.otto.at)
+}
 
 // It runs from the tick `first` to `last`, and the twins are nearest at `closest`.
 pub data NearMiss { luck: Luck, key first: Int, closest: Int, last: Int }
@@ -39,14 +84,27 @@ pub data NearMiss { luck: Luck, key first: Int, closest: Int, last: Int }
 pub fn NearMiss.paces(self, trip: Trip) -> F64 { F64(gap_squared(trip.frames[@closest])).sqrt() }
 
 pub fn find_near_misses(trip: Trip) -> List<NearMiss> {
+  // Every close call is in a near miss, and nothing else is.
+  claim every tick, frame in trip.frames {
+    is_covered(result, tick) == is_close_call(trip.floor, frame)
+  }
+
+  spec lucks = trip.frames.map(frame => luck_in(trip.floor, frame))
+  spec gaps = trip.frames.map(frame => exact_gap_squared(frame.twins))
+  claim every miss in result { is_run(miss, lucks) and is_nearest(miss, gaps) }
+  claim are_in_order(result)
+
   gather(trip.frames.map(frame => luck_in(trip.floor, frame)), trip.frames.map(gap_squared))
 }
 
 // Joins each run of ticks that have the same luck into one near miss.
 fn gather(lucks: [Luck?], gaps: [Int]) -> List<NearMiss> {
+  require gaps.size == lucks.size
+
   // None is left out, and none is made up.
   claim every tick in 0..lucks.size { lucks[tick] is none or is_covered(result, tick) }
-  claim every miss in result { is_real(miss, lucks) }
+  claim every miss in result { is_run(miss, lucks) and is_nearest(miss, gaps) }
+  claim are_in_order(result)
 
   var misses = List<NearMiss>(), first = 0
   while first < lucks.size {
@@ -64,7 +122,9 @@ fn gather(lucks: [Luck?], gaps: [Int]) -> List<NearMiss> {
 
 fn run_from(first: Int, luck: Luck, lucks: [Luck?], gaps: [Int]) -> NearMiss {
   require 0 <= first < lucks.size and lucks[first] == luck
-  claim result.first == first and is_real(result, lucks)
+  require gaps.size == lucks.size
+  claim result.first == first and is_real(result, lucks) and is_nearest(result, gaps)
+  claim result.last == lucks.size - 1 or lucks[result.last + 1] != result.luck
 
   var miss = NearMiss { luck, first, closest: first, last: first }
   while miss.last + 1 < lucks.size and lucks[miss.last + 1] == luck {
@@ -82,4 +142,25 @@ spec fn is_covered(misses: [NearMiss], tick: Int) -> Bool {
 spec fn is_real(miss: NearMiss, lucks: [Luck?]) -> Bool {
   0 <= miss.first <= miss.closest <= miss.last < lucks.size
     and (every tick in miss.first..=miss.last { lucks[tick] == miss.luck })
+}
+
+// It has one kind of luck all through, and the ticks on either side of it don't.
+spec fn is_run(miss: NearMiss, lucks: [Luck?]) -> Bool {
+  is_real(miss, lucks)
+    and (miss.first == 0 or lucks[miss.first - 1] != miss.luck)
+    and (miss.last == lucks.size - 1 or lucks[miss.last + 1] != miss.luck)
+}
+
+// If several ticks tie for nearest, `closest` is the first of them.
+spec fn is_nearest(miss: NearMiss, gaps: [Int]) -> Bool {
+  0 <= miss.first <= miss.closest <= miss.last < gaps.size
+    and (every tick in miss.first..miss.closest { gaps[tick] > gaps[miss.closest] })
+    and (every tick in miss.closest..=miss.last { gaps[tick] >= gaps[miss.closest] })
+}
+
+// Each one ends before the next begins.
+spec fn are_in_order(misses: [NearMiss]) -> Bool {
+  every later in 0..misses.size {
+    every earlier in 0..later { misses[earlier].last < misses[later].first }
+  }
 }

@@ -27,3 +27,8 @@ test "six squares apart is just out of sight, but eight isn't near, and a meetin
 test "twins who are kept apart by two things at once haven't had a near miss" {
   expect misses_on([".....A#"], [:left]) == []
 }
+
+test "twins who come as near twice in one near miss were closest the first time" {
+  expect misses_on([".....A"], [:up, :up])
+    == [NearMiss { luck: :looking_away, first: 0, closest: 0, last: 2 }]
+}

@@ -34,7 +34,7 @@ pub fn is_in_view(twin: Twin, cell: Cell) -> Bool {
 }
 
 // Whether the line between the middles of two cells touches a third, if only at a corner.
-fn touches(from: Cell, to: Cell, cell: Cell) -> Bool {
+pub fn touches(from: Cell, to: Cell, cell: Cell) -> Bool {
   (dx, dy) = (to.x - from.x, to.y - from.y)
   off_line = (cell.x - from.x) * dy - (cell.y - from.y) * dx
   min(from.x, to.x) <= cell.x <= max(from.x, to.x)
