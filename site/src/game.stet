@@ -2,7 +2,7 @@
 import ./progress
 import ./rules/advice { Advice, advise }
 import ./rules/bag { Purchase }
-import ./rules/departments { FloorNumber, department }
+import ./rules/departments { FloorNumber, department, floor_plan }
 import ./rules/grid { Direction }
 import ./rules/outcome { Outcome }
 import ./rules/trip { Trip }
@@ -13,7 +13,7 @@ pub type Screen = store | replay | birthday
 
 pub var screen = Screen.store
 pub var floor_number: FloorNumber = progress.first_unfinished_floor() else 1
-pub var trip = Trip(department(@floor_number).floor())
+pub var trip = Trip(floor_plan(@floor_number))
 
 // How many ticks the picture has shown.
 pub var time = 0.0
@@ -40,7 +40,7 @@ pub live outcome: Outcome = if @is_moving { :shopping } else { @trip.now().outco
 pub fn visit(number: FloorNumber) {
   @screen = :store
   @floor_number = number
-  @trip = Trip(department(number).floor())
+  @trip = Trip(floor_plan(number))
   @time = 0.0
   @advice = none
 }

@@ -1,6 +1,6 @@
 // What the twins have bought. Only routes are kept, and the rules work out the rest from those.
 import json { Json }
-import ./departments { FloorNumber, department }
+import ./departments { FloorNumber, department, floor_plan }
 import ./floor { Gift }
 import ./grid { Direction }
 import ./trip { Trip }
@@ -11,16 +11,34 @@ pub type Purchase {
   pub readonly trip: Trip,
 }
   claim @trip.now().outcome == :bought(@gift)
+  // Otherwise its route could be saved in place of one that works on this floor.
+  claim @trip.floor == floor_plan(@floor_number)
 
 pub fn Purchase.ending(floor_number: FloorNumber, take trip: Trip) -> Purchase? {
+  claim (result is not none)
+    == (trip.now().outcome is :bought(_) and trip.floor == floor_plan(floor_number))
+  claim if result is some(purchase) {
+    purchase.floor_number == floor_number and purchase.trip == trip
+  }
+
   :bought(gift) = trip.now().outcome else return none
+  if trip.floor != floor_plan(floor_number) { return none }
   Purchase { floor_number, gift, trip }
 }
 
-pub fn Purchase.moves(self) -> Int { @trip.route().size }
+pub fn Purchase.moves(self) -> Int {
+  claim result == @trip.frames.count(frame => frame.control is not none)
+
+  @trip.route().size
+}
+
 pub fn Purchase.stars(self) -> Int { stars_for(@moves(), department(@floor_number).par) }
 
 pub fn stars_for(moves: Int, par: Int) -> Int {
+  claim (result == 3) == (moves <= par)
+  claim if par >= 0 { (result == 2) == (par < moves and 2 * moves <= 3 * par) }
+  claim 1 <= result <= 3
+
   if moves <= par { 3 } else if moves <= par + par / 2 { 2 } else { 1 }
 }
 
@@ -33,12 +51,29 @@ pub Bag is Json
 // A saved route that doesn't end in a purchase counts for nothing.
 pub fn Bag.best_on(self, floor_number: FloorNumber) -> Purchase? {
   saved = try @routes.first_where(other => other.floor_number == floor_number)
-  Purchase.ending(floor_number, Trip.along(department(floor_number).floor(), saved.route))
+  Purchase.ending(floor_number, Trip.along(floor_plan(floor_number), saved.route))
 }
 
 pub fn Bag.purchases(self) -> List<Purchase> {
+  claim every purchase in result { @best_on(purchase.floor_number) == purchase }
+  claim every number: FloorNumber {
+    if @best_on(number) is some(best) { result.has(best) }
+  }
+
+  claim every later in 1..result.size {
+    result[later - 1].floor_number < result[later].floor_number
+  }
+
   var found = List<Purchase>()
-  for floor_number in 1..=departments.top_floor {
+  for floor_number in 1..departments.top_floor + 1 {
+    invariant every number: FloorNumber {
+      if number < floor_number and @best_on(number) is some(best) { found.has(best) }
+    }
+
+    invariant every purchase in found {
+      purchase.floor_number < floor_number and @best_on(purchase.floor_number) == purchase
+    }
+
     if @best_on(floor_number) is some(purchase) { found.push(purchase) }
   }
 
@@ -47,10 +82,28 @@ pub fn Bag.purchases(self) -> List<Purchase> {
 
 // Keeps this purchase, unless a shorter route to one on its floor is known.
 pub fn Bag.keep(edit self, purchase: Purchase) {
+  spec rival = (old self).best_on(purchase.floor_number)
+  claim @best_on(purchase.floor_number)
+    == if rival is some(best) and best.moves() < purchase.moves() { best } else { purchase }
+  claim every other: FloorNumber {
+    other == purchase.floor_number or @best_on(other) == (old self).best_on(other)
+  }
+
+  // No floor's best route is ever lost, or gets longer.
+  claim every number: FloorNumber {
+    if (old self).best_on(number) is some(was) {
+      @best_on(number) is some(now) and now.moves() <= was.moves()
+    }
+  }
+
   floor_number = purchase.floor_number
   if @best_on(floor_number) is some(best) and best.moves() < purchase.moves() { return }
   @routes.retain(saved => saved.floor_number != floor_number)
   @routes.push(SavedRoute { floor_number, route: purchase.trip.route() })
+}
+
+pub proof fn a_saved_bag_reads_back(bag: Bag) {
+  claim json.try_decode<Bag>(json.encode(bag)) == bag
 }
 
 expect [9, 10, 13, 14].map(moves => stars_for(moves, 9)) == [3, 2, 2, 1]

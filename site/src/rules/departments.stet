@@ -13,6 +13,10 @@ pub fn Department.floor(self) -> Floor {
 }
 
 pub fn department(number: FloorNumber) -> Department { directory[number - 1] }
+pub fn floor_plan(number: FloorNumber) -> Floor { floors[number - 1] }
+
+// The plans are read as the page is built, so a faulty one never gets as far as a player.
+const floors: List<Floor> = directory.map(shop => shop.floor())
 
 const directory: List<Department> = [
   Department {
