@@ -9,7 +9,7 @@ type Dawdling = Int where 0 <= it <= 3
 
 fn purchase_on(number: FloorNumber, wasted_moves: Int) -> Purchase {
   floor = floor_plan(number)
-  best = shortest_route(floor, Trip(floor).now()) else panic("floor {number} can't be won")
+  best = shortest_route(Trip(floor)) else panic("floor {number} can't be won")
   route = List.filled(wasted_moves, Direction.down) + best
   Purchase.ending(number, Trip.along(floor, route)) else panic("the route buys nothing")
 }

@@ -6,7 +6,7 @@ import ./trip { Trip }
 test "each floor's shortest route is as long as its par" {
   shop = department(each(1..=12))
   floor = shop.floor()
-  route = shortest_route(floor, Trip(floor).now()) else panic("{shop.name} can't be won")
+  route = shortest_route(Trip(floor)) else panic("{shop.name} can't be won")
   expect route.size == shop.par
   expect Trip.along(floor, route).now().outcome is :bought(_)
 }
@@ -15,7 +15,7 @@ test "where there are two kinds of gift, either can be bought" {
   for shop in directory.filter(shop => shop.gifts.size == 2) {
     for sold_out in ["1", "2"] {
       floor = Department { ..shop, plan: shop.plan.replace(sold_out, ".") }.floor()
-      expect shortest_route(floor, Trip(floor).now()) is not none
+      expect shortest_route(Trip(floor)) is not none
     }
   }
 }
