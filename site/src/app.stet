@@ -6,9 +6,13 @@ import ./controls
 import ./elevator { Elevator }
 import ./game
 import ./help { Help }
+import ./progress
 import ./replay/replay { Replay }
 import ./shopping { Shopping }
 import ./sound
+
+// Nothing else on the page writes to the browser's storage, where the best routes are.
+claim never uses Storage.set except [progress.record, sound.toggle]
 
 type Command = undo | restart | hint | differences
 

@@ -18,6 +18,14 @@ pub var trip = Trip(floor_plan(@floor_number))
 // How many ticks the picture has shown.
 pub var time = 0.0
 
+// Every purchase can be saved under this floor's number, and the picture is never ahead of the
+// trip.
+tested claim @trip.floor == floor_plan(@floor_number)
+tested claim 0.0 <= @time <= F64(@trip.last_tick())
+
+// Only a trip that ended in a purchase is replayed.
+tested claim if @screen == :replay { @purchase is not none }
+
 pub var shows_differences = false
 
 // A hint is kept with the trip that it was given for, and only shows while that's the trip.

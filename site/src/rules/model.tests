@@ -59,7 +59,8 @@ fn Model.is_hidden(self, a: Walker, b: Walker) -> Bool {
     for x in min(a.x, b.x)..=max(a.x, b.x) {
       if @symbol(x, y) is not '#' | '%' { continue }
       sides = [(-1, -1), (-1, 1), (1, -1), (1, 1)].map(
-        ((across, down)) => (2 * (x - a.x) + across) * (b.y - a.y) - (2 * (y - a.y) + down) * (b.x - a.x)
+        ((across, down)) => (2 * (x - a.x) + across) * (b.y - a.y)
+          - (2 * (y - a.y) + down) * (b.x - a.x)
       )
       if not (sides.all(side => side > 0) or sides.all(side => side < 0)) { return true }
     }
@@ -93,7 +94,9 @@ fn Model.tick(self, before: Scene, told: (Int, Int)?) -> Scene {
 pub fn Model.move(self, before: Scene, told: (Int, Int)) -> List<Scene> {
   var now = @tick(before, told)
   var scenes: List<Scene> = [now]
-  while now.ending == "" and (now.ava.carried else now.otto.carried) is not none and scenes.size <= 100 {
+  while now.ending == ""
+      and (now.ava.carried else now.otto.carried) is not none
+      and scenes.size <= 100 {
     now = @tick(now, none)
     scenes.push(now)
   }
