@@ -14,6 +14,33 @@ test "Otto mirrors each key and button" {
   expect text_of(tab, "#moves") == "3"
 }
 
+test "every key, button and swipe sends Ava its own way, and Otto the mirrored way" {
+  set_time_limit(120s)
+  (way, letter, dx, dy) =
+    each(("up", "w", 0, -1), ("left", "a", -1, 0), ("down", "s", 0, 1), ("right", "d", 1, 0))
+  tab = open_tab("/")
+  tab.click("Floor 2: Knitwear")
+  walk(tab, "U")
+  for control in ["arrow", "letter", "pad", "swipe"] {
+    match control {
+      "arrow" => tab.press(way)
+      "letter" => tab.press(letter)
+      "pad" => tab.click("Ava {way}")
+      else => {
+        tab.point_at(css(".swipes"), 200, 200)
+        tab.pointer_down()
+        tab.point_at(css(".swipes"), F64(200 + 60 * dx), F64(200 + 60 * dy))
+        tab.pointer_up()
+      }
+    }
+
+    wait(500ms)
+    expect tab.attribute(css(".shopper.ava"), "data-facing") == way
+    expect stands_on(tab, "otto", 9 - dx, 6 + dy)
+    tab.press("z")
+  }
+}
+
 test "the tinted squares are the ones that each twin sees" {
   tab = open_tab("/")
   walk(tab, "LL")
@@ -31,6 +58,26 @@ test "a meeting stops the twins until it's taken back" {
   tab.click("Take it back")
   walk(tab, "U")
   expect stands_on(tab, "ava", 3, 6) and text_of(tab, "#moves") == "1"
+}
+
+test "Undo and Take it back each take back one move, and Restart all of them" {
+  tab = open_tab("/")
+  walk(tab, "DLRR")
+  tab.click("Take it back")
+  expect stands_on(tab, "ava", 3, 7) and text_of(tab, "#moves") == "3"
+  tab.click("Undo")
+  expect stands_on(tab, "ava", 2, 7) and text_of(tab, "#moves") == "2"
+  tab.click("Restart")
+  expect stands_on(tab, "ava", 3, 7) and text_of(tab, "#moves") == "0"
+}
+
+test "walkways that bring the twins together end in a bump, and one undo takes back the ride" {
+  tab = open_tab("/")
+  tab.click("Floor 11: Music")
+  walk(tab, "U")
+  expect caption(tab) == "Oof! The twins walked right into each other."
+  tab.click("Take it back")
+  expect stands_on(tab, "ava", 3, 7) and stands_on(tab, "otto", 9, 7)
 }
 
 test "a purchase is announced once the twins are seen to get there" {
@@ -103,6 +150,20 @@ test "a hint points the way from where Ava is, until she moves" {
   expect caption(tab) == "There's no way to the presents from here. Undo 1 move."
 }
 
+test "at a dead end, the hint says how many moves to undo, and that's just enough" {
+  tab = open_tab("/")
+  tab.click("Floor 9: Garden")
+  walk(tab, "UURRURL")
+  for undos in ["2 moves", "1 move"] {
+    tab.press("h")
+    expect caption(tab) == "There's no way to the presents from here. Undo {undos}."
+    tab.press("z")
+  }
+
+  tab.press("h")
+  expect caption(tab).starts_with("Send Ava ")
+}
+
 test "the differences are the odd counter, the two scarves, and the squares opposite them" {
   tab = open_tab("/")
   tab.click("Differences")
@@ -138,4 +199,13 @@ test "when just one twin sees the other, the page shows which" {
   expect stands_on(tab, "ava", 4, 3) and stands_on(tab, "otto", 7, 0)
   expect caption(tab) == "“Otto? Is that you?” Ava spotted her brother."
   expect tab.count(css(".ava .alarm")) == 1 and tab.count(css(".otto .alarm")) == 0
+}
+
+test "when it's Otto who sees Ava, the page shows that too" {
+  tab = open_tab("/")
+  tab.click("Floor 8: China")
+  walk(tab, "URURRUU")
+  wait(2s)
+  expect caption(tab) == "“Ava? Is that you?” Otto spotted his sister."
+  expect tab.count(css(".ava .alarm")) == 0 and tab.count(css(".otto .alarm")) == 1
 }

@@ -42,8 +42,31 @@ test "each near miss is listed, and choosing one stops the tape there" {
   expect tab.attribute(css(".blip.otto"), "transform") == "translate(420 180)"
 }
 
+// This trip has slides and rides, so it takes 40 ticks. In its third near miss the twins are
+// nearest at tick 27, on the squares (5, 0) and (6, 1), which is neither its first tick nor its
+// last.
+test "a long trip's near misses are each named, measured and marked where they're closest" {
+  tab = open_tab("/")
+  tab.click("Turn sound off")
+  tab.click("Floor 12: Patisserie")
+  walk(tab, "LUURURRDDLURURRDDDRDDRURDLLL")
+  wait(4s)
+  expect text_of(tab, ".receipt dd") == "× 2|28|28"
+  (display, coats, looking) =
+    ("Saved by a display", "Hidden by the coats", "Both looking elsewhere")
+  expect tab.texts(css(".incidents span"))
+    == [display, display, display, looking, coats, coats, coats, looking]
+  expect text_of(tab, ".incidents small").replace(" paces", "") == "4.1|4.1|1.4|4.1|4.1|3.6|2.8|2.0"
+  tab.click(css(".incidents li:nth-child(3) button"))
+  expect text_of(tab, "#tick") == "Tick 27 of 40"
+  expect tab.attribute(css(".marker.current polyline"), "points") == "300,0 360,60"
+  tab.type("Position in the replay", "40")
+  expect text_of(tab, ".marker text") == "1|2|3|4|5|6|7|8"
+}
+
 test "left to play, the tape holds where each near miss is closest, and nowhere else" {
   tab = open_tab("/")
+  tab.click("Turn sound off")
   walk(tab, "LRUULUURRRLUU")
   wait(1500ms)
   var shown = List<Text>()
