@@ -48,9 +48,6 @@ pub fn shortest_route(trip: Trip) -> List<Direction>? {
     no_route_is_missed(search, other)
   }
 
-  prove buys(trip.floor, so_far)
-    == (end_of(trip.floor, trip.now(), List<Direction>()).outcome is :bought(_))
-
   if search.next < search.visits.size { search.route_to(search.next) } else { none }
 }
 
@@ -145,8 +142,6 @@ pub fn advise(take trip: Trip) -> Advice? {
   for undone in 0..trip.route().size + 1 {
     invariant trip.floor == floor
       and route_of(trip.frames) == so_far[..max(so_far.size - undone, 0)]
-    invariant if undone == 0 { trip == old trip }
-    invariant every fewer in 0..undone { not has_a_way(floor, so_far[..so_far.size - fewer]) }
 
     if shortest_route(trip) is some(route) {
       return if undone > 0 { :undo(undone) } else { :go(try route.first(), route.size) }

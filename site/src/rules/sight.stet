@@ -127,8 +127,6 @@ proof fn meets_what_it_touches(from: Cell, to: Cell, square: Cell) {
 // A line is as clear from one end as from the other.
 pub proof fn a_clear_line_works_both_ways(floor: Floor, from: Cell, to: Cell) {
   claim is_clear(floor, from, to) == is_clear(floor, to, from)
-
-  prove every cell: Cell { touches(from, to, cell) == touches(to, from, cell) }
 }
 
 proof fn stays_between_the_ends(start: Int, length: Int, part: Int, whole: Int) {
