@@ -7,7 +7,14 @@ pub data Tape { time: F64 = 0.0, hold: F64 = 0.0 }
 
 // `stops` are the ticks to hold at. However long a frame takes, none is skipped.
 pub fn Tape.advance(self, seconds: F64, stops: [Int], end: Int) -> Tape {
-  claim if @hold > 0.0 { identical(result.time, @time) }
+  claim if @hold > 0.0 {
+    identical(result, Tape { time: @time, hold: @hold - seconds })
+  }
+
+  claim if @hold <= 0.0 and result.hold <= 0.0 {
+    identical(result.time, min(@time + seconds * ticks_a_second, F64(end)))
+  }
+
   claim every stop in stops { is_respected(stop, self, result) }
 
   // It begins to hold nowhere else.

@@ -71,7 +71,7 @@ fn Search.new(floor: Floor, start: Frame) -> Search {
 
 fn Search.explore_next(edit self) {
   require @next < @visits.size and @visits[@next].frame.outcome is not :bought(_)
-  claim @floor == old @floor and @start == old @start
+  claim @floor == old @floor and @start == old @start and @next == old @next + 1
 
   if @visits[@next].frame.outcome == :shopping {
     for tried, direction in Direction.all {

@@ -2,8 +2,8 @@ import ./advice { shortest_route }
 import ./departments { floor_plan }
 import ./sketches { sketch }
 
-// On the first three floors, the twins come in with a wall behind them. So a move
-// down only turns them, and makes a route longer without changing where it goes.
+// On the first three floors, the twins come in with a wall behind them. So a move down only turns
+// them, and makes a route longer without changing where it goes.
 type LowFloor = Int where 1 <= it <= 3
 type Dawdling = Int where 0 <= it <= 3
 

@@ -83,7 +83,7 @@ pub proof fn nobody_sees_through_a_display(
   require floor.tile(tall) is :display | :coats
   require 2 * ((twin.at.x - tall.x) * whole + (to.x - twin.at.x) * part).abs() <= whole
   require 2 * ((twin.at.y - tall.y) * whole + (to.y - twin.at.y) * part).abs() <= whole
-  claim not sees(floor, twin, to)
+  claim not is_clear(floor, twin.at, to) and not sees(floor, twin, to)
 
   stays_between_the_ends(twin.at.x - tall.x, to.x - twin.at.x, part, whole)
   stays_between_the_ends(twin.at.y - tall.y, to.y - twin.at.y, part, whole)
@@ -97,17 +97,16 @@ pub proof fn nobody_sees_through_a_display(
   )
 }
 
-// The converse: if a twin doesn't see a square that's in view, the line to it really does have a
-// point in a display or the coats.
-pub proof fn only_a_display_hides_anyone(floor: Floor, twin: Twin, to: Cell) {
-  require is_in_view(twin, to) and not sees(floor, twin, to)
+// The converse: a line that isn't clear really does have a point in a display or the coats.
+pub proof fn only_something_tall_blocks_a_line(floor: Floor, from: Cell, to: Cell) {
+  require not is_clear(floor, from, to)
   claim any tall: Cell {
-    floor.tile(tall) is :display | :coats and any part in 0..=paces(twin.at, to) {
-      is_in_square(tall, twin.at, to, part, max(paces(twin.at, to), 1))
+    floor.tile(tall) is :display | :coats and any part in 0..=paces(from, to) {
+      is_in_square(tall, from, to, part, max(paces(from, to), 1))
     }
   }
 
-  if obstruction(floor, twin.at, to) is some(tall) { meets_what_it_touches(twin.at, to, tall) }
+  if obstruction(floor, from, to) is some(tall) { meets_what_it_touches(from, to, tall) }
 }
 
 // Whether the point that's `part / whole` of the way along a line is in a square, or on its edge.

@@ -79,7 +79,12 @@ pub fn Trip.along(take floor: Floor, route: [Direction]) -> Trip {
 }
 
 pub fn Trip.last_tick(self) -> Int { @frames.size - 1 }
-pub fn Trip.now(self) -> Frame { @frames[@last_tick()] }
+
+pub fn Trip.now(self) -> Frame {
+  claim result == @frames.last()
+
+  @frames[@last_tick()]
+}
 
 pub fn Trip.route(self) -> List<Direction> {
   claim result == route_of(@frames)
@@ -106,6 +111,7 @@ pub fn Trip.move(edit self, direction: Direction) {
     invariant route_of(@frames) == route_of(old @frames) + [direction]
 
     if not frame.is_rolling_on() { break }
+    proof a_ride_goes_on(@floor, @frames, frame, longest_ride - ridden)
     frame = frame.next(@floor, none)
     @frames.push(frame)
   }
@@ -164,6 +170,15 @@ spec fn ride(floor: Floor, from: Frame, ticks_left: Int) -> [Frame] {
   if ticks_left <= 0 or from.outcome != :shopping or not from.twins.are_drifting() { return [] }
   next = from.next(floor, none)
   [next] + ride(floor, next, ticks_left - 1)
+}
+
+// Without this, the proof of `Trip.move` takes a long search.
+proof fn a_ride_goes_on(floor: Floor, so_far: [Frame], from: Frame, ticks_left: Int) {
+  require ticks_left > 0 and from.is_rolling_on()
+
+  spec next = from.next(floor, none)
+  claim so_far + ride(floor, from, ticks_left)
+    == (so_far + [next]) + ride(floor, next, ticks_left - 1)
 }
 
 proof fn the_last_move_comes_off(floor: Floor, frames: [Frame], began: Int) {
