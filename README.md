@@ -17,32 +17,40 @@ Par is the fewest moves that a floor can take, and earns three stars. Up to half
 
 ## The rules
 
-- **The controls are mirrored.** On every tick, Otto gets Ava's control with left and right swapped. A move is one tick with a control, and then ticks with none until both twins have stopped sliding or riding. A twin who's blocked still turns.
+- **The controls are mirrored.** On every tick, Otto gets Ava's control with left and right swapped. A move is one tick with a control, and then ticks with none until both twins have stopped sliding or riding, or for 100 ticks if a plan has a ring of walkways. A twin who's blocked still turns.
 - **Only the store makes their motion differ.** Walls, counters and displays stop a twin, polish keeps one sliding, and a walkway carries one its own way.
 - **They spot each other only along a clear line within view.** A twin sees 45 degrees to each side, for five and a half squares. The line runs between the middles of their squares, and is blocked if it touches a display or the coats, even at a corner or an end. That's checked on every tick, including those of a slide. Twins who land on one square or change places have bumped, which is also a meeting.
 - **A purchase needs both at the same kind of gift together,** on a tick when they don't meet.
-- **A near miss** is a run of ticks in which just one thing saved them: something tall was in the way, both were looking elsewhere, or they were up to a square out of range.
+- **A near miss** is a run of ticks in which just one thing saved them: something tall was in the way, both were looking elsewhere, or they were up to a square out of range. A change in what saved them begins another. The replay holds at the tick when they were nearest, or the first such tick.
+- **Each twin comes in on a square of their own.** A plan is refused if its entrance is on the middle column, or is opposite a counter, a display or a walkway.
+- **Undo takes back one whole move, and saving never loses or worsens a best route.** Of two routes that are as short, the newer is kept.
 
 ## What's proved
 
-These are claims in site/src/rules, and hold for any floor plan.
+These are claims in site/src/rules and replay/tape.stet. They hold for any floor plan that's accepted, and for calls that return. No claim says what the page draws.
 
-- Each frame of a trip follows from the one before, by one step function that's given mirrored controls. The twins always face mirrored ways, and nothing follows a meeting or a purchase.
-- In a symmetrical store they stay mirror images. In any store, their steps are mirrored unless they're being carried differently or just one is blocked. Only polish and walkways carry, and only walls, counters and displays block.
-- Unless they've bumped, a twin spots the other exactly when that one is within view and the line is clear. No line that has a point in a display or the coats counts as clear.
-- A purchase happens exactly when both stand on gifts of one kind and haven't met. They never buy the same single item.
-- Joining ticks into near misses leaves out no tick that was judged near, and adds none. A tick on which one sees the other is never judged near.
+- **Controls.** Each frame of a trip follows from the one before, by one step function that's given mirrored controls and treats both twins alike. They always face mirrored ways, and nothing follows a meeting or a purchase.
+- **Motion.** In a symmetrical store they stay mirror images. In any store, their steps are mirrored unless they're being carried differently or just one is blocked. A walkway carries a twin its own way, and polish the way that they came, until something is in the way. Nothing else carries, and only walls, counters and displays block. Nobody is ever inside a counter or a display. A move runs until both have stopped, the trip ends, or the 100 ticks are up.
+- **Sight.** Unless they've bumped, a twin spots the other exactly when that one is within view and the line is clear. A line is clear exactly when it has no point in a display or the coats.
+- **Meetings.** The twins bump exactly when they come to one point during a tick. No meeting goes unnoticed on any frame, including the first.
+- **Purchases.** One happens exactly when both stand on gifts of one kind and haven't met. They never buy the same single item.
+- **Near misses.** A trip's list has every tick on which just one thing saved them, and no other. Each entry is a whole run, names something that really saved them, and has its nearest tick. They're in order, and don't overlap. The tape never runs past a tick that it's told to hold at.
+- **Hints.** The search's route buys the presents, no route is shorter, and it comes back with none only if there's none. So a hint's move begins a shortest route, and its count is right. "There's no way to the presents from here" is true, and the number of moves to undo is the fewest that opens a way.
+- **Undo** takes back exactly one move, and leaves the trip as it was before that move.
+- **Saving.** Keeping a purchase makes it its floor's best unless a shorter one is known, and changes no other floor's. The routes read back unchanged from their saved text, and each gives back the very trip that was played. Stars follow from moves and par as described above.
 
 ## What's only tested
 
-- That a line is blocked by no more squares than it really touches, what counts as a bump, and which ticks are judged near.
-- Which way polish and walkways carry a twin, that a move runs until they stop, and undo.
-- That each floor can be won, that par is the length of the route that the search finds, and that following the hints finishes all twelve in par.
-- Stars and saving, and the page itself: the controls, and the main figures and drawings of the store, the replay and the birthday.
+- That each floor can be won, and that the par written beside it is the fewest moves. All twelve are compared with the proved search, and with the separate search in rules/model.tests. That file is a plain second version of the game, which is also compared with the rules on random floors.
+- That the search comes to an end, and that every slide and ride on the twelve floors ends by itself.
+- That a plan's characters become the right squares, and that up, down, left and right point the right ways.
+- The page: that each key, button and swipe calls the right rule, that the tape is told to hold at each near miss, the captions, and the main figures and drawings of the store, the replay and the birthday. Following the hints finishes all twelve floors in par.
+- That the page's trip is on the floor that it names, that the picture is never ahead of the trip, and that only a purchase is replayed. The page's tests check those after every event.
+- That the browser keeps the routes, through a reload and in two tabs. The compiler checks that only a purchase and the sound button write to its storage. Two tabs that save within milliseconds of each other could still lose one purchase, and saved text that can't be read counts as no progress.
 - Which notes are chosen. No test hears them.
 
 ## The code
 
-In site/src, rules/ has the game and its floor plans, with no vars or views. scene/ draws the store, and replay/ the overhead view. game.stet and progress.stet hold the state, and app.stet joins the screens.
+In site/src, rules/ has the game and its floor plans, with no vars or views, and rules/proofs/ has the search's lemmas. scene/ draws the store, and replay/ the overhead view. game.stet and progress.stet hold the state, and app.stet joins the screens.
 
 The page uses Stet's look, icons, dialog, tooltips and shortcuts. Steering has its own key handler, since it has to tell a held key from a fresh press. The floor buttons aren't widgets/tabs, whose arrow keys would take over from steering. The near misses are a short list of buttons in a fixed order, so they don't use extra/data_table.
