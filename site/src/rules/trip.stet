@@ -103,6 +103,7 @@ pub fn Trip.move(edit self, direction: Direction) {
 
   if @now().outcome != :shopping { return }
   var frame = @now().next(@floor, direction)
+  proof a_move_begins(@floor, @frames, @now(), direction)
   @frames.push(frame)
   for ridden in 0..longest_ride {
     invariant @frames[@frames.size - 1] == frame
@@ -172,7 +173,13 @@ spec fn ride(floor: Floor, from: Frame, ticks_left: Int) -> [Frame] {
   [next] + ride(floor, next, ticks_left - 1)
 }
 
-// Without this, the proof of `Trip.move` takes a long search.
+// Without these two, the proof of `Trip.move` takes a long search.
+proof fn a_move_begins(floor: Floor, so_far: [Frame], from: Frame, direction: Direction) {
+  spec step = from.next(floor, direction)
+  claim so_far + ticks_of_move(floor, from, direction)
+    == (so_far + [step]) + ride(floor, step, longest_ride)
+}
+
 proof fn a_ride_goes_on(floor: Floor, so_far: [Frame], from: Frame, ticks_left: Int) {
   require ticks_left > 0 and from.is_rolling_on()
 
