@@ -1,4 +1,5 @@
-import test_tabs { css, open_tab }
+import random
+import test_tabs { BrowserTab, css, open_tab }
 import ./playing { stands_on, text_of, walk }
 
 with test_tabs
@@ -31,4 +32,49 @@ test "a second try at a floor is still there after watching the first one's tape
   expect text_of(tab, ".receipt dd") == "× 2|10|9"
   tab.click(each("Floor 1: Perfumery", "Try again"))
   expect text_of(tab, "#moves") == "2" and stands_on(tab, "ava", 3, 5)
+}
+
+// Floors 1 and 2 have tapes, and floor 3 has none. On all three, a move down only turns the twins,
+// so no trip here comes to an end.
+test "wherever the player goes, a trip changes only by a move, Undo or Restart in its store" (
+  seed: u64,
+) {
+  set_time_limit(120s)
+  var dice = random.new(seed), made = [0, 0, 0]
+  tab = open_tab("/")
+  tab.click("Turn sound off")
+  for key in "wwawwddww".chars { tab.press("{key}") }
+  tab.click("Floor 2: Knitwear")
+  for key in "wwwdwwwaa".chars { tab.press("{key}") }
+  tab.reload()
+
+  for _ in 0..60 {
+    match dice.below(4) {
+      0 => tab.click("The birthday")
+      1 => {
+        group = [".onward", ".tapes"].first_where(it => tab.count(css(it)) > 0) else "nav"
+        place = 1 + dice.below(if group == ".onward" { 2 } else { 3 })
+        tab.click(css("{group} button:nth-child({place})"))
+      }
+      else => {
+        key = ["down", "down", "down", "z", "r"][dice.below(5)]
+        if floor_in_play(tab) is some(number) {
+          made[number - 1] = match key {
+            "down" => made[number - 1] + 1
+            "z" => max(made[number - 1] - 1, 0)
+            else => 0
+          }
+        }
+
+        tab.press(key)
+      }
+    }
+
+    if floor_in_play(tab) is some(number) { expect text_of(tab, "#moves") == "{made[number - 1]}" }
+  }
+}
+
+// This is none on the replay and the birthday.
+fn floor_in_play(tab: BrowserTab) -> Int? {
+  (try text_of(tab, ".panel hgroup .eyebrow").strip_prefix("Floor ")).to_int()
 }
