@@ -67,7 +67,7 @@ view Page() {
     </header>
     match game.screen {
       :store => <Shopping/>
-      :replay => <Replay/>
+      :replay(purchase) => <Replay purchase={purchase}/>
       :birthday => <Birthday/>
     }
     if @shows_help {

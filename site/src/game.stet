@@ -9,7 +9,7 @@ import ./rules/trip { Trip }
 
 const ticks_a_second = 6.0
 
-pub type Screen = store | replay | birthday
+pub type Screen = store | replay(Purchase) | birthday
 
 pub var screen = Screen.store
 pub var floor_number: FloorNumber = progress.first_unfinished_floor() else 1
@@ -23,8 +23,8 @@ pub var time = 0.0
 tested claim @trip.floor == floor_plan(@floor_number)
 tested claim 0.0 <= @time <= F64(@trip.last_tick())
 
-// Only a trip that ended in a purchase is replayed.
-tested claim if @screen == :replay { @purchase is not none }
+// A tape is shown under its own floor's name.
+tested claim if @screen is :replay(bought) { bought.floor_number == @floor_number }
 
 pub var shows_differences = false
 
@@ -66,7 +66,7 @@ pub fn review(bought: Purchase) {
   @floor_number = bought.floor_number
   @trip = bought.trip
   @time = F64(@trip.last_tick())
-  @screen = :replay
+  @screen = :replay(bought)
 }
 
 pub fn restart() { visit(@floor_number) }
@@ -105,5 +105,5 @@ task celebrate {
   run while @screen == :store and @outcome is :bought(_)
 
   await sleep(1800ms)
-  @screen = :replay
+  @screen = :replay(@purchase else panic("only a purchase is celebrated"))
 }

@@ -1,32 +1,33 @@
 // The screen that follows a purchase, on which the trip is replayed from overhead.
 import icons { Icon }
 import ../game
+import ../rules/bag { Purchase }
 import ../rules/departments { FloorNumber }
 import ../rules/near_misses { NearMiss, find_near_misses }
+import ../rules/trip { Trip }
 import ./overhead { Overhead }
 import ./receipt { Receipt }
 import ./tape { Tape }
 
-var tape = Tape.rewound()
-var is_paused = false
+pub view Replay(purchase: Purchase) {
+  var tape = Tape.rewound()
+  var is_paused = false
 
-live misses = find_near_misses(game.trip)
-live is_over = @tape.time >= F64(game.trip.last_tick())
-live is_playing = not @is_paused and not @is_over
-live tick = @tape.time.floor().to_int_clamped(0, game.trip.last_tick())
+  live misses = find_near_misses(purchase.trip)
+  live last_tick = purchase.trip.last_tick()
+  live is_over = @tape.time >= F64(@last_tick)
+  live is_playing = not @is_paused and not @is_over
+  live tick = @tape.time.floor().to_int_clamped(0, @last_tick)
 
-fn play_from_start() {
-  @tape = Tape.rewound()
-  @is_paused = false
-}
+  fn play_or_pause() {
+    @is_paused = @is_playing
+    if @is_over { @tape = Tape.rewound() }
+  }
 
-fn pause_at(target: Int) {
-  @tape = Tape { time: F64(target) }
-  @is_paused = true
-}
-
-pub view Replay() {
-  task begin { play_from_start() }
+  fn pause_at(target: Int) {
+    @tape = Tape { time: F64(target) }
+    @is_paused = true
+  }
 
   task roll {
     run while @is_playing
@@ -35,7 +36,7 @@ pub view Replay() {
     loop {
       now = await Window.next_frame()
       seconds = min(now - last_frame, 100.0) / 1000.0
-      @tape = @tape.advance(seconds, @misses.map(miss => miss.closest), game.trip.last_tick())
+      @tape = @tape.advance(seconds, @misses.map(miss => miss.closest), @last_tick)
       last_frame = now
     }
   }
@@ -45,32 +46,35 @@ pub view Replay() {
       <div class="monitor">
         <p>
           <span class="recording">"Camera {game.floor_number} · {game.shop.name}"</span>
-          <span id="tick">"Tick {@tick} of {game.trip.last_tick()}"</span>
+          <span id="tick">"Tick {@tick} of {@last_tick}"</span>
         </p>
         <Overhead
-          trip={game.trip}
+          trip={purchase.trip}
           misses={@misses}
           time={@tape.time}
           label="The trip, seen from overhead"
         />
       </div>
-      <Transport/>
+      <Transport
+        tick={@tick}
+        last_tick={@last_tick}
+        is_playing={@is_playing}
+        on.press={play_or_pause()}
+        on.wind={pause_at(value)}
+      />
     </div>
     <aside class="panel">
-      if game.purchase is some(purchase) { <Receipt purchase={purchase}/> }
-      <Incidents/>
+      <Receipt purchase={purchase}/>
+      <Incidents trip={purchase.trip} misses={@misses} tick={@tick} on.wind={pause_at(value)}/>
       <Onward/>
     </aside>
   </div>
 }
 
-view Transport() {
+view Transport(tick: Int, last_tick: Int, is_playing: Bool, on.press, on.wind: Int) {
   <div class="caption">
-    <button
-      class="transport"
-      on.click={if @is_over { play_from_start() } else { @is_paused = not @is_paused }}
-    >
-      if @is_playing {
+    <button class="transport" on.click={on.press()}>
+      if is_playing {
         <Icon name={icons.pause}/>"Pause"
       } else {
         <Icon name={icons.play}/>"Play"
@@ -80,30 +84,30 @@ view Transport() {
       type="range"
       aria-label="Position in the replay"
       min="0"
-      max={game.trip.last_tick()}
-      value={@tick}
-      on.input={pause_at(value)}
+      max={last_tick}
+      value={tick}
+      on.input={on.wind(value)}
     />
   </div>
 }
 
-view Incidents() {
+view Incidents(trip: Trip, misses: [NearMiss], tick: Int, on.wind: Int) {
   <section class="incidents">
-    <h3 class="eyebrow">{@misses.size.with_noun("near miss", "near misses")}</h3>
-    if @misses.is_empty() {
+    <h3 class="eyebrow">{misses.size.with_noun("near miss", "near misses")}</h3>
+    if misses.is_empty() {
       <p>"They never came close. The store detective is impressed."</p>
     }
     <ol>
-      for index, miss in @misses {
+      for index, miss in misses {
         <li>
           <button
             class="plain"
-            aria-current={miss.first <= @tick <= miss.last}
-            on.click={pause_at(miss.closest)}
+            aria-current={miss.first <= tick <= miss.last}
+            on.click={on.wind(miss.closest)}
           >
             <b>"{index + 1}"</b>
             <span>{miss.luck.label}</span>
-            <small>"{miss.paces(game.trip).to_fixed(1)} paces"</small>
+            <small>"{miss.paces(trip).to_fixed(1)} paces"</small>
           </button>
         </li>
       }
