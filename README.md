@@ -13,7 +13,7 @@ It's written in Stet, and drawn in HTML and SVG. Stet's pages are experimental, 
 
 Steer with the arrow keys, WASD, the pad or a swipe. Z undoes a move, R restarts the floor, H gives a hint, and X rings the squares that differ from their mirror images. The numbered buttons open any floor, and the cake shows the birthday, with your presents and replays so far.
 
-Par is the fewest moves that a floor can take, and earns three stars. Up to half as many again earns two. Undo and hints are free. The browser keeps your best route on each floor, but not an unfinished trip.
+Par is the fewest moves that a floor can take, and earns three stars. Up to half as many again earns two. Undo and hints are free. An unfinished trip waits on its floor while you visit another or watch an old tape, and Z and R don't touch it from there. The browser keeps your best route on each floor, but a reload forgets unfinished trips.
 
 ## The rules
 
@@ -45,7 +45,8 @@ These are claims in site/src/rules and replay/tape.stet. They hold for any floor
 - That the search comes to an end, and that every slide and ride on the twelve floors ends by itself.
 - That a plan's characters become the right squares, and that up, down, left and right point the right ways.
 - The page: that each key, button and swipe calls the right rule, that the tape is told to hold at each near miss, the captions, and the main figures and drawings of the store, the replay and the birthday. Following the hints finishes all twelve floors in par.
-- That the page's trip is on the floor that it names, that the picture is never ahead of the trip, and that only a purchase is replayed. The page's tests check those after every event.
+- That the page's trip and its tape are of the floor that it names, and that the picture is never ahead of the trip. The page's tests check those after every event.
+- That an unfinished trip changes only by a move, Undo or Restart in its own store, wherever else the player goes.
 - That the browser keeps the routes, through a reload and in two tabs. The compiler checks that only a purchase and the sound button write to its storage. Two tabs that save within milliseconds of each other could still lose one purchase, and saved text that can't be read counts as no progress.
 - Which notes are chosen. No test hears them.
 

@@ -27,7 +27,7 @@ var listener = shortcuts.Listener()
 var shows_help = false
 
 fn press(event: KeyEvent) {
-  if game.screen == :birthday { return }
+  if not game.is_trip_showing { return }
   match @listener.press(event, @commands) {
     some(:undo) => game.undo()
     some(:restart) => game.restart()

@@ -12,7 +12,7 @@ pub view Elevator() {
         aria-label="Floor {number}: {name}"
         aria-current={number == game.floor_number and game.screen != :birthday}
         data-tip="{name}, {stars} of 3 stars"
-        on.click={game.take_elevator(number)}
+        on.click={game.visit(number)}
       >
         "{number}"
         if stars > 0 { <span class="stars">{"★".repeat(stars)}</span> }

@@ -2,7 +2,7 @@
 import ./progress
 import ./rules/advice { Advice, advise }
 import ./rules/bag { Purchase }
-import ./rules/departments { FloorNumber, department, floor_plan }
+import ./rules/departments { FloorNumber, department, floor_plan, top_floor }
 import ./rules/grid { Direction }
 import ./rules/outcome { Outcome }
 import ./rules/trip { Trip }
@@ -13,7 +13,11 @@ pub type Screen = store | replay(Purchase) | birthday
 
 pub var screen = Screen.store
 pub var floor_number: FloorNumber = progress.first_unfinished_floor() else 1
-pub var trip = Trip(floor_plan(@floor_number))
+
+// Each floor has a trip of its own, which waits there while the player is elsewhere.
+var trips = List.filled_by(top_floor, index => Trip(floor_plan(index + 1)))
+
+pub live trip = @trips[@floor_number - 1]
 
 // How many ticks the picture has shown.
 pub var time = 0.0
@@ -45,40 +49,45 @@ pub live is_moving = @time < F64(@trip.last_tick())
 // Nothing is announced until the picture has shown it.
 pub live outcome: Outcome = if @is_moving { :shopping } else { @trip.now().outcome }
 
-pub fn visit(number: FloorNumber) {
-  @screen = :store
+// An old tape hides the floor's own trip, just as the birthday does.
+pub live is_trip_showing = match @screen {
+  :store => true
+  :replay(bought) => bought.trip == @trip
+  :birthday => false
+}
+
+fn show(number: FloorNumber, next: Screen) {
   @floor_number = number
-  @trip = Trip(floor_plan(number))
-  @time = 0.0
+  @screen = next
+  @time = F64(@trip.last_tick())
   @advice = none
 }
 
-// The button for this floor goes back to a trip that's unfinished, and doesn't throw it away.
-pub fn take_elevator(number: FloorNumber) {
-  if number == @floor_number and @purchase is none { @screen = :store } else { visit(number) }
+// Goes back to this floor's trip, or begins another if that one has ended in a purchase.
+pub fn visit(number: FloorNumber) {
+  show(number, :store)
+  if @purchase is not none { restart() }
 }
 
 pub fn toggle_birthday() {
   @screen = if @screen == :birthday { :store } else { :birthday }
 }
 
-pub fn review(bought: Purchase) {
-  @floor_number = bought.floor_number
-  @trip = bought.trip
-  @time = F64(@trip.last_tick())
-  @screen = :replay(bought)
+pub fn review(bought: Purchase) { show(bought.floor_number, :replay(bought)) }
+
+pub fn restart() {
+  @trips[@floor_number - 1] = Trip(floor_plan(@floor_number))
+  show(@floor_number, :store)
 }
 
-pub fn restart() { visit(@floor_number) }
-
 pub fn steer(direction: Direction) {
-  @trip.move(direction)
+  @trips[@floor_number - 1].move(direction)
   if @purchase is some(purchase) { progress.record(purchase) }
 }
 
 pub fn undo() {
   @screen = :store
-  @trip.undo()
+  @trips[@floor_number - 1].undo()
   @time = min(@time, F64(@trip.last_tick()))
 }
 

@@ -1,5 +1,5 @@
 import random
-import test_tabs { BrowserTab, css, open_tab }
+import test_tabs { BrowserTab, css, open_tab, role }
 import ./playing { stands_on, text_of, walk }
 
 with test_tabs
@@ -36,11 +36,9 @@ test "a second try at a floor is still there after watching the first one's tape
 
 // Floors 1 and 2 have tapes, and floor 3 has none. On all three, a move down only turns the twins,
 // so no trip here comes to an end.
-test "wherever the player goes, a trip changes only by a move, Undo or Restart in its store" (
-  seed: u64,
-) {
+test "wherever the player goes, a trip changes only by a move, Undo or Restart in its store" {
   set_time_limit(120s)
-  var dice = random.new(seed), made = [0, 0, 0]
+  var dice = random.new(each(0..8)), made = [0, 0, 0]
   tab = open_tab("/")
   tab.click("Turn sound off")
   for key in "wwawwddww".chars { tab.press("{key}") }
@@ -50,7 +48,7 @@ test "wherever the player goes, a trip changes only by a move, Undo or Restart i
 
   for _ in 0..60 {
     match dice.below(4) {
-      0 => tab.click("The birthday")
+      0 => tab.click(role(:button, "The birthday"))
       1 => {
         group = [".onward", ".tapes"].first_where(it => tab.count(css(it)) > 0) else "nav"
         place = 1 + dice.below(if group == ".onward" { 2 } else { 3 })

@@ -21,7 +21,8 @@ pub fn toggle() { @muting.set(not @is_muted) }
 task accompany {
   restart on @tick
 
-  is_new = @tick > @last_heard
+  // Coming back to a trip jumps to its last tick, which has been heard already.
+  is_new = @tick > @last_heard and game.is_moving
   @last_heard = @tick
   if not is_new or @is_muted or game.screen != :store { return }
   for note in tune(game.trip.frames[@tick - 1], game.trip.frames[@tick]) { play(note) }

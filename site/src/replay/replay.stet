@@ -117,7 +117,7 @@ view Incidents(trip: Trip, misses: [NearMiss], tick: Int, on.wind: Int) {
 
 view Onward() {
   <div class="onward">
-    <button on.click={game.restart()}>"Try again"</button>
+    <button on.click={game.visit(game.floor_number)}>"Try again"</button>
     if FloorNumber.of(game.floor_number + 1) is some(next) {
       <button class="primary" autofocus on.click={game.visit(next)}>"Next floor"</button>
     } else {
