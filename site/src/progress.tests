@@ -56,3 +56,24 @@ test "a floor can be finished when the browser's storage is full" {
   wait(2s)
   expect text_of(tab, ".receipt p") == "★★★"
 }
+
+// A browser that's killed comes back with `:local` as it was up to a minute before.
+test "a purchase outlasts a crash of the browser" {
+  tab = open_tab("/")
+  tab.click("Turn sound off")
+  walk(tab, "UULUURRUU")
+  tab.store(:local, "bag", none, is_heard: false)
+  tab.reload()
+  expect text_of(tab, "nav .stars") == "★★★"
+}
+
+test "one damaged word in the saved text doesn't cost every floor its stars" {
+  tab = open_tab("/")
+  tab.click("Turn sound off")
+  walk(tab, "UULUURRUU")
+  tab.click("Floor 2: Knitwear")
+  walk(tab, "DUUURUUULL")
+  tab.store(:local, "bag", tab.stored(:local, "bag")?.replace("down", "dawn"))
+  tab.reload()
+  expect text_of(tab, "nav .stars") == "★★★|★★"
+}
