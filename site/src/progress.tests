@@ -1,4 +1,5 @@
-import test_tabs { open_tab, wait }
+import random
+import test_tabs { TabStorageArea, css, open_tab, wait }
 import ./playing { text_of, walk }
 
 with test_tabs
@@ -76,4 +77,32 @@ test "one damaged word in the saved text doesn't cost every floor its stars" {
   tab.store(:local, "bag", tab.stored(:local, "bag")?.replace("down", "dawn"))
   tab.reload()
   expect text_of(tab, "nav .stars") == "★★★|★★"
+}
+
+// After each purchase, any one text that the page has saved is removed, cut short, or put back as
+// it was before. A move down only turns the twins here, so it lengthens a route of par 9.
+test "no mishap to one saved text loses or worsens a best route" {
+  set_time_limit(120s)
+  var dice = random.new(each(0..8)), stars = [0, 0]
+  tab = open_tab("/")
+  tab.click("Turn sound off")
+  areas: List<TabStorageArea> = [:local, :unsent]
+  for _ in 0..5 {
+    before = areas.map(area => Map.of(tab.stored_keys(area), key => (key, tab.stored(area, key))))
+    (index, earned) = (dice.below(2), 1 + dice.below(3))
+    tab.click(css("nav button:nth-child({index + 1})"))
+    keys = "s".repeat([5, 1, 0][earned - 1]) + ["wwawwddww", "wwwdwwwaa"][index]
+    for key in keys.chars { tab.press("{key}") }
+    stars[index] = max(stars[index], earned)
+
+    texts = areas
+      .flat_map(area => tab.stored_keys(area).map(key => (area, key)))
+      .filter(((_, key)) => key != "muted")
+    (area, key) = texts[dice.below(texts.size)]
+    earlier = before[if area == :local { 0 } else { 1 }].get(key) else none
+    mishaps: List<Text?> = [none, `{"routes":[`, earlier]
+    tab.store(area, key, mishaps[dice.below(3)], is_heard: false)
+    tab.reload()
+    expect tab.texts(css("nav .stars")) == stars.filter(n => n > 0).map(n => "★".repeat(n))
+  }
 }
