@@ -4,6 +4,9 @@ import ./playing { text_of, walk }
 
 with test_tabs
 
+const perfume_in_par =
+  `{"routes":[{"floor_number":1,"route":["up","up","left","up","up","right","right","up","up"]}]}`
+
 test "the receipt scores this trip, and the elevator keeps the best one" {
   tab = open_tab("/")
   walk(tab, "DDDDDUULUURRUU")
@@ -38,11 +41,7 @@ test "two tabs that shop at once keep each other's purchases" {
 
 test "a saved route that's damaged or buys nothing earns no stars" {
   tab = open_tab("/")
-  tab.store(
-    :local,
-    "bag",
-    `{"routes":[{"floor_number":1,"route":["up","up","left","up","up","right","right","up","up"]}]}`,
-  )
+  tab.store(:local, "bag", perfume_in_par)
   tab.reload()
   expect text_of(tab, "nav .stars") == "★★★"
   tab.store(:local, "bag", each("][", `{"routes":[{"floor_number":1,"route":["up"]}]}`))
@@ -105,4 +104,16 @@ test "no mishap to one saved text loses or worsens a best route" {
     tab.reload()
     expect tab.texts(css("nav .stars")) == stars.filter(n => n > 0).map(n => "★".repeat(n))
   }
+}
+
+test "routes that only one copy has are in both after the next purchase" {
+  (area, key) = each((TabStorageArea.local, "bag"), (TabStorageArea.unsent, "spare_bag"))
+  tab = open_tab("/")
+  tab.click("Turn sound off")
+  tab.store(area, key, perfume_in_par)
+  tab.click("Floor 2: Knitwear")
+  walk(tab, "DUUURUUULL")
+  tab.store(area, key, none)
+  tab.reload()
+  expect text_of(tab, "nav .stars") == "★★★|★★"
 }

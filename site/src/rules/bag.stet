@@ -54,10 +54,28 @@ pub fn Bag.best_on(self, floor_number: FloorNumber) -> Purchase? {
   Purchase.ending(floor_number, Trip.along(floor_plan(floor_number), saved.route))
 }
 
-pub fn Bag.purchases(self) -> List<Purchase> {
-  claim every purchase in result { @best_on(purchase.floor_number) == purchase }
+// A tie goes to the spare, which is the newer copy after a crash.
+fn best_in_either(bag: Bag, spare: Bag, number: FloorNumber) -> Purchase? {
+  claim result == bag.best_on(number) or result == spare.best_on(number)
+  claim if bag.best_on(number) is some(one) { result is some(best) and best.moves() <= one.moves() }
+  claim if spare.best_on(number) is some(one) {
+    result is some(best) and best.moves() <= one.moves()
+  }
+
+  match (bag.best_on(number), spare.best_on(number)) {
+    (some(kept), some(copied)) if kept.moves() < copied.moves() => kept
+    (kept, copied) => copied else kept
+  }
+}
+
+// Each floor's best purchase, in this bag or in a spare copy that may differ from it.
+pub fn Bag.purchases(self, spare: Bag = Bag {}) -> List<Purchase> {
+  claim every purchase in result {
+    best_in_either(self, spare, purchase.floor_number) == purchase
+  }
+
   claim every number: FloorNumber {
-    if @best_on(number) is some(best) { result.has(best) }
+    if best_in_either(self, spare, number) is some(best) { result.has(best) }
   }
 
   claim every later in 1..result.size {
@@ -67,14 +85,17 @@ pub fn Bag.purchases(self) -> List<Purchase> {
   var found = List<Purchase>()
   for floor_number in 1..departments.top_floor + 1 {
     invariant every number: FloorNumber {
-      if number < floor_number and @best_on(number) is some(best) { found.has(best) }
+      if number < floor_number and best_in_either(self, spare, number) is some(best) {
+        found.has(best)
+      }
     }
 
     invariant every purchase in found {
-      purchase.floor_number < floor_number and @best_on(purchase.floor_number) == purchase
+      purchase.floor_number < floor_number
+        and best_in_either(self, spare, purchase.floor_number) == purchase
     }
 
-    if @best_on(floor_number) is some(purchase) { found.push(purchase) }
+    if best_in_either(self, spare, floor_number) is some(purchase) { found.push(purchase) }
   }
 
   found

@@ -38,3 +38,11 @@ test "a saved route that buys nothing gives way to a longer one that does" {
   bag.keep(purchase_on(1, 2))
   expect bag.best_on(1)?.moves() == 11
 }
+
+test "two copies give the shorter route on each floor, whichever copy has it" {
+  var one = Bag {}, other = Bag {}
+  for (number, wasted_moves) in [(1, 0), (2, 3)] { one.keep(purchase_on(number, wasted_moves)) }
+  for (number, wasted_moves) in [(2, 1), (3, 2)] { other.keep(purchase_on(number, wasted_moves)) }
+  best = each(one.purchases(spare: other), other.purchases(spare: one))
+  expect best.map(purchase => purchase.moves()) == [9, 10, 13]
+}
