@@ -110,3 +110,15 @@ test "undoing a purchase goes back to the store, and stays there" {
   wait(3s)
   expect stands_on(tab, "ava", 4, 2)
 }
+
+// The twins' halfway point is the same in the last two near misses of this trip.
+test "two near misses in one place both have their numbers showing" {
+  tab = open_tab("/")
+  tab.click("Turn sound off")
+  tab.click("Floor 12: Patisserie")
+  walk(tab, "LUURURRDDLURURRDDDRDDRURDLLL")
+  wait(4s)
+  tab.type("Position in the replay", "40")
+  seventh = tab.bounding_box(css(".marker text", text: "7"))
+  expect not seventh.overlaps(tab.bounding_box(css(".marker text", text: "8")))
+}
