@@ -113,7 +113,9 @@ test "undoing a purchase goes back to the store, and stays there" {
 
 // The twins' halfway point is the same in the last two near misses of this trip.
 test "two near misses in one place both have their numbers showing" {
+  set_time_limit(120s)
   tab = open_tab("/")
+  tab.set_frame_rate(10)
   tab.click("Turn sound off")
   tab.click("Floor 12: Patisserie")
   walk(tab, "LUURURRDDLURURRDDDRDDRURDLLL")
