@@ -44,7 +44,7 @@ These are claims in site/src/rules and replay/tape.stet. They hold for any floor
 - That each floor can be won, and that the par written beside it is the fewest moves. All twelve are compared with the proved search, and with the separate search in rules/model.tests. That file is a plain second version of the game, which is also compared with the rules on random floors.
 - That the search comes to an end, and that every slide and ride on the twelve floors ends by itself.
 - That a plan's characters become the right squares, and that up, down, left and right point the right ways.
-- The page: that each key, button and swipe calls the right rule, that the tape is told to hold at each near miss, the captions, and the main figures and drawings of the store, the replay and the birthday. Following the hints finishes all twelve floors in par.
+- The page: that each key, button and swipe calls the right rule, that the tape is told to hold at each near miss, the captions, that no near miss's number is covered at the end of its tape, and the main figures and drawings of the store, the replay and the birthday. Following the hints finishes all twelve floors in par.
 - That the page's trip and its tape are of the floor that it names, and that the picture is never ahead of the trip. The page's tests check those after every event.
 - That an unfinished trip changes only by a move, Undo or Restart in its own store, wherever else the player goes.
 - That the browser keeps the routes, through a reload and in two tabs. They're saved twice, and one copy is of the kind that outlasts a crash, so losing or damaging either costs nothing. No test kills a browser, which was only tried by hand. The compiler checks that only a purchase and the sound button write to its storage. Two tabs that save within milliseconds of each other could still lose one purchase, and if neither copy can be read, that counts as no progress.

@@ -1,7 +1,7 @@
 // What the security camera in the ceiling saw: a plan of the floor, both paths and the near misses.
 import ../rules/floor { Floor }
 import ../rules/grid { Cell, columns, rows }
-import ../rules/motion { Twin, Who }
+import ../rules/motion { Twin, Twins, Who }
 import ../rules/near_misses { NearMiss }
 import ../rules/sight { obstruction, sees }
 import ../rules/trip { Trip }
@@ -17,6 +17,7 @@ fn middle(cell: Cell) -> Text { "{cell.x * side},{cell.y * side}" }
 pub view Overhead(trip: Trip, misses: [NearMiss], time: F64, label: Str) {
   live floor = trip.floor
   live twins = trip.frames[tick_at(trip, time.round())].twins
+  live places = number_places(trip, misses)
 
   <svg
     class="overhead"
@@ -31,7 +32,13 @@ pub view Overhead(trip: Trip, misses: [NearMiss], time: F64, label: Str) {
     for who in Who.all { <Trail trip={trip} time={time} who={who}/> }
     for index, miss in misses {
       if F64(miss.closest) <= time {
-        <Marker trip={trip} miss={miss} number={index + 1} is_current={F64(miss.closest) == time}/>
+        <Marker
+          trip={trip}
+          miss={miss}
+          number={index + 1}
+          place={@places[index]}
+          is_current={F64(miss.closest) == time}
+        />
       }
     }
     for who in Who.all { <Blip trip={trip} time={time} who={who}/> }
@@ -89,14 +96,45 @@ view Blip(trip: Trip, time: F64, who: Who) {
   </g>
 }
 
-view Marker(trip: Trip, miss: NearMiss, number: Int, is_current: Bool) {
+// A point of the picture, in half squares, which is room enough for a near miss's number.
+data Place { x: Int, y: Int }
+
+fn Place.is_under(self, twins: Twins) -> Bool {
+  [twins.ava.at, twins.otto.at].any(cell => self == Place { x: 2 * cell.x, y: 2 * cell.y })
+}
+
+const all_places = List.filled_by((2 * columns - 1) * (2 * rows - 1), index => Place {
+  x: index % (2 * columns - 1),
+  y: index / (2 * columns - 1),
+})
+
+// Each number goes halfway between the twins, or as near as it can without being under another
+// number, or under a twin then or at the end. They only share once the whole picture is full.
+fn number_places(trip: Trip, misses: [NearMiss]) -> List<Place> {
+  var free = all_places.filter(place => not place.is_under(trip.now().twins))
+  var places = List<Place>()
+  for miss in misses {
+    twins = trip.frames[miss.closest].twins
+    ideal = Place { x: twins.ava.at.x + twins.otto.at.x, y: twins.ava.at.y + twins.otto.at.y }
+    place = free
+        .filter(it => not it.is_under(twins))
+        .min_by(it => (it.x - ideal.x).pow(2) + (it.y - ideal.y).pow(2))
+      else ideal
+    free.retain(other => other != place)
+    places.push(place)
+  }
+
+  places
+}
+
+view Marker(trip: Trip, miss: NearMiss, number: Int, place: Place, is_current: Bool) {
   twins = trip.frames[miss.closest].twins
   (from, to) = (twins.ava.at, twins.otto.at)
 
   <g class="marker" class.current={is_current}>
     if obstruction(trip.floor, from, to) is some(cell) { <path class="savior" d={outline(cell)}/> }
     <polyline points="{middle(from)} {middle(to)}"/>
-    <g transform="translate({(from.x + to.x) * side / 2} {(from.y + to.y) * side / 2})">
+    <g transform="translate({place.x * side / 2} {place.y * side / 2})">
       <circle r="14"/>
       <text y="6">"{number}"</text>
     </g>

@@ -17,6 +17,7 @@ test "the replay draws both paths, and reveals a near miss when it gets there" {
   wait(3s)
   expect text_of(tab, "#tick") == "Tick 7 of 9"
   expect tab.attribute(css(".marker.current polyline"), "points") == "240,180 480,180"
+  expect tab.attribute(css(".marker.current g"), "transform") == "translate(360 180)"
   expect tab.attribute(css(".savior"), "d") == "M360,180m-30 -30h60v60h-60z"
   wait(3s)
   expect tab.attribute(css(".trail.ava"), "points")
