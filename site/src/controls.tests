@@ -13,3 +13,23 @@ test "a brisk pinch to zoom doesn't move the twins" {
   tab.finger_up()
   expect text_of(tab, "#moves") == "0"
 }
+
+test "only a finger that's alone on the store steers, whichever finger it is and however it goes" {
+  set_time_limit(120s)
+  tab = open_tab("/")
+  store = css(".swipes")
+  for fingers in [2, 3, 1] {
+    for moving in 1..=fingers {
+      for (dx, dy) in [(0, -200), (-200, 0), (0, 200), (200, 0)] {
+        for finger in 1..=fingers {
+          tab.finger_down(store, F64(300 + 60 * finger), 260, finger: finger)
+        }
+
+        tab.finger_move(store, F64(300 + 60 * moving + dx), F64(260 + dy), finger: moving)
+        for finger in 1..=fingers { tab.finger_up(finger) }
+        expect text_of(tab, "#moves") == if fingers == 1 { "1" } else { "0" }
+        tab.press("z")
+      }
+    }
+  }
+}
