@@ -50,6 +50,20 @@ pub view Swipes(children: view()) {
   // This is the pointer's id and where it went down. Each swipe makes one move.
   var start: (Int, F64, F64)? = none
 
+  // A second finger makes it a pinch, which is the browser's.
+  var fingers = Set<Int>()
+
+  fn begin(event: PointerEvent) {
+    if event.touch { @fingers.add(event.id) }
+    is_swipe = event.button == 0 and @fingers.size <= 1
+    @start = if is_swipe { (event.id, event.client_x, event.client_y) } else { none }
+  }
+
+  fn end(event: PointerEvent) {
+    _ = @fingers.swap_remove(event.id)
+    @start = none
+  }
+
   fn follow(event: PointerEvent) {
     (id, x, y) = @start else return
     (dx, dy) = (event.client_x - x, event.client_y - y)
@@ -60,10 +74,10 @@ pub view Swipes(children: view()) {
 
   <div
     class="swipes"
-    on.pointerdown={if event.button == 0 { @start = (event.id, event.client_x, event.client_y) }}
+    on.pointerdown={begin(event)}
     on.pointermove={follow(event)}
-    on.pointerup={@start = none}
-    on.pointercancel={@start = none}
+    on.pointerup={end(event)}
+    on.pointercancel={end(event)}
   >
     children()
   </div>

@@ -1,4 +1,4 @@
-import test_tabs { css, open_tab }
+import test_tabs { css, open_tab, wait }
 import ./playing { text_of }
 
 with test_tabs
@@ -32,4 +32,26 @@ test "only a finger that's alone on the store steers, whichever finger it is and
       }
     }
   }
+}
+
+// Ava is drawn afresh when she changes rows, so the thing that the fingers came down on is gone.
+test "swipes go on working after fingers come down on Ava and lift outside the store" {
+  tab = open_tab("/")
+  (store, fingers) = (css(".swipes"), each(1, 2))
+  for finger in 1..=fingers {
+    tab.finger_down(css(".shopper.ava"), F64(15 + finger), 30, finger: finger)
+  }
+
+  tab.press("up")
+  wait(500ms)
+  for finger in 1..=fingers {
+    tab.finger_move(store, F64(230 + finger), 700, finger: finger)
+  }
+
+  for finger in 1..=fingers { tab.finger_up(finger) }
+  tab.press("r")
+  tab.finger_down(store, 300, 260)
+  tab.finger_move(store, 100, 260)
+  tab.finger_up()
+  expect text_of(tab, "#moves") == "1"
 }
