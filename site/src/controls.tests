@@ -55,3 +55,11 @@ test "swipes go on working after fingers come down on Ava and lift outside the s
   tab.finger_up()
   expect text_of(tab, "#moves") == "1"
 }
+
+test "the differences stay ringed while X is held" {
+  tab = open_tab("/")
+  tab.click("Floor 2: Knitwear")
+  tab.key_down("x")
+  tab.key_repeat("x")
+  expect tab.count(css(".difference")) == 6
+}
