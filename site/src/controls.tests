@@ -63,3 +63,16 @@ test "the differences stay ringed while X is held" {
   tab.key_repeat("x")
   expect tab.count(css(".difference")) == 6
 }
+
+// Z is left out, since holding it is meant to go on undoing.
+test "any other key's repeats change nothing until the picture has caught up" {
+  set_time_limit(120s)
+  tab = open_tab("/")
+  for key in "abcdefghijklmnopqrstuvwxy".chars.map(it => "{it}") + ["up", "left", "down", "right"] {
+    tab.key_down(key)
+    after_the_press = tab.screen()
+    tab.key_repeat(key)
+    expect tab.screen() == after_the_press
+    tab.key_up(key)
+  }
+}
