@@ -30,6 +30,8 @@ fn press(event: KeyEvent) {
   if not game.is_trip_showing { return }
   match @listener.press(event, @commands) {
     some(:undo) => game.undo()
+    // Undo is the only command that's worth holding a key for.
+    some(_) if event.repeat => {}
     some(:restart) => game.restart()
     some(:hint) => game.ask_for_hint()
     some(:differences) => game.toggle_differences()
