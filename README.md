@@ -42,6 +42,7 @@ These are claims in site/src/rules and replay/tape.stet. They hold for any floor
 ## What's only tested
 
 - That each floor can be won, and that the par written beside it is the fewest moves. All twelve are compared with the proved search, and with the separate search in rules/model.tests. That file is a plain second version of the game, which is also compared with the rules on random floors.
+- That a route saved on each of the twelve floors by an earlier version still earns its stars.
 - That the search comes to an end, and that every slide and ride on the twelve floors ends by itself.
 - That a plan's characters become the right squares, and that up, down, left and right point the right ways.
 - The page: that each key, button and swipe calls the right rule, that the tape is told to hold at each near miss, the captions, that no near miss's number is covered at the end of its tape, and the main figures and drawings of the store, the replay and the birthday. Following the hints finishes all twelve floors in par.

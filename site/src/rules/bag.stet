@@ -32,7 +32,17 @@ pub fn Purchase.moves(self) -> Int {
   @trip.route().size
 }
 
-pub fn Purchase.stars(self) -> Int { stars_for(@moves(), department(@floor_number).par) }
+pub fn Purchase.stars(self) -> Int {
+  spec par = department(@floor_number).par
+  claim (result == 3) == (@moves() <= par)
+  claim if par >= 0 {
+    (result == 2) == (par < @moves() and 2 * @moves() <= 3 * par)
+  }
+
+  claim 1 <= result <= 3
+
+  stars_for(@moves(), department(@floor_number).par)
+}
 
 pub fn stars_for(moves: Int, par: Int) -> Int {
   claim (result == 3) == (moves <= par)

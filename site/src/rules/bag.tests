@@ -46,3 +46,38 @@ test "two copies give the shorter route on each floor, whichever copy has it" {
   best = each(one.purchases(spare: other), other.purchases(spare: one))
   expect best.map(purchase => purchase.moves()) == [9, 10, 13]
 }
+
+table saved_word(letter: u8) -> Str {
+  'U'  => "up"
+  'L'  => "left"
+  'D'  => "down"
+  else => "right"
+}
+
+// A saved route that no longer buys anything is dropped without a word, so a change to a plan or a
+// rule could take players' stars even if every par stayed the same.
+test "routes that players have already saved still earn their stars" {
+  routes = [
+    "UULUURUUR",
+    "UUURUUULL",
+    "UUURULURDDR",
+    "UURULDRUUUR",
+    "RRUUURDRDLUUU",
+    "UUURUURURRRDRDDR",
+    "RUURUURDRRRRUURRU",
+    "URUURDRURUURRURDDR",
+    "UUUURDDDDLRURUURUUUR",
+    "ULLDRRRUULDRURULUURUUR",
+    "LLLURDRUURULDLULULULDLDD",
+    "LUURURRDDLURURRDDDRDDRURDLLL",
+  ]
+
+  var entries = List<Text>()
+  for index, route in routes {
+    words = route.bytes.map(saved_word)
+    entries.push(`{"floor_number":` + "{index + 1}" + `,"route":["` + words.join(`","`) + `"]}`)
+  }
+
+  bag = json.decode<Bag>(`{"routes":[` + entries.join(",") + "]}")
+  expect bag.purchases().map(purchase => purchase.stars()) == List.filled(12, 3)
+}
