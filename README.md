@@ -9,9 +9,19 @@ It's written in Stet, and drawn in HTML and SVG. Stet's pages are experimental, 
     stet prove          # proves the claims
     stet release        # writes the site to site/dist
 
+## Open questions
+
+The spec doesn't settle these, so they're for the owner.
+
+- **Should an unfinished trip outlast a reload, and should Undo take back a Restart?** Today either one loses the moves, and R is near the WASD keys. Saving trips would need a rule for two tabs on one floor.
+- **Do two tabs need to save at the same instant?** If they buy within about five milliseconds, one purchase can be lost, which takes more than one pair of hands. A key for each saved route would prevent it, at the cost of a new saved format.
+- **Should the page say when neither saved copy can be read?** Today it just shows no progress, and the next purchase sets the unreadable text aside under another key.
+- **Is it a near miss if two things saved them?** Today it isn't, so twins who pass on either side of a display while looking ahead get no marker.
+- **What saved them if a display and the coats are both on the line?** Today it's whichever comes first in the plan's reading order. So one stretch behind a display can count as two near misses, when the coats come onto the line too.
+
 ## Playing
 
-Steer with the arrow keys, WASD, the pad or a swipe. Z undoes a move, R restarts the floor, H gives a hint, and X rings the squares that differ from their mirror images. The numbered buttons open any floor, and the cake shows the birthday, with your presents and replays so far.
+Steer with the arrow keys, WASD, the pad or a one-finger swipe. Z undoes a move, R restarts the floor, H gives a hint, and X rings the squares that differ from their mirror images. The numbered buttons open any floor, and the cake shows the birthday, with your presents and replays so far.
 
 Par is the fewest moves that a floor can take, and earns three stars. Up to half as many again earns two. Undo and hints are free. An unfinished trip waits on its floor while you visit another or watch an old tape, and Z and R don't touch it from there. The browser keeps your best route on each floor, but a reload forgets unfinished trips.
 
@@ -45,7 +55,7 @@ These are claims in site/src/rules and replay/tape.stet. They hold for any floor
 - That a route saved on each of the twelve floors by an earlier version still earns its stars.
 - That the search comes to an end, and that every slide and ride on the twelve floors ends by itself.
 - That a plan's characters become the right squares, and that up, down, left and right point the right ways.
-- The page: that each key, button and swipe calls the right rule, that the tape is told to hold at each near miss, the captions, that no near miss's number is covered at the end of its tape, and the main figures and drawings of the store, the replay and the birthday. Following the hints finishes all twelve floors in par.
+- The page: that each key, button and swipe calls the right rule, that a pinch doesn't steer, that the tape is told to hold at each near miss, the captions, that no near miss's number is covered at the end of its tape, and the main figures and drawings of the store, the replay and the birthday. Following the hints finishes all twelve floors in par.
 - That the page's trip and its tape are of the floor that it names, and that the picture is never ahead of the trip. The page's tests check those after every event.
 - That an unfinished trip changes only by a move, Undo or Restart in its own store, wherever else the player goes.
 - That the browser keeps the routes, through a reload and in two tabs. They're saved twice, and one copy is of the kind that outlasts a crash, so losing or damaging either costs nothing. No test kills a browser, which was only tried by hand. The compiler checks that only a purchase and the sound button write to its storage. Two tabs that save within milliseconds of each other could still lose one purchase, and if neither copy can be read, that counts as no progress.
