@@ -44,7 +44,7 @@ These are claims in site/src/rules and replay/tape.stet. They hold for any floor
 - **Sight.** Unless they've bumped, a twin spots the other exactly when that one is within view and the line is clear. A line is clear exactly when it has no point in a display or the coats.
 - **Meetings.** The twins bump exactly when they come to one point during a tick. No meeting goes unnoticed on any frame, including the first.
 - **Purchases.** One happens exactly when both stand on gifts of one kind and haven't met. They never buy the same single item.
-- **Near misses.** A trip's list has every tick on which just one thing saved them, and no other. Each entry is a whole run, names something that really saved them, and has its nearest tick. They're in order, and don't overlap. The tape never runs past a tick that it's told to hold at.
+- **Near misses.** A trip's list has every tick on which just one thing saved them, and no other. Each entry is a whole run, names something that really saved them, and has its nearest tick. They're in order, and don't overlap. If a display and the coats are both on the line, the claims allow either name. The tape never runs past a tick that it's told to hold at.
 - **Hints.** The search's route buys the presents, no route is shorter, and it comes back with none only if there's none. So a hint's move begins a shortest route, and its count is right. "There's no way to the presents from here" is true, and the number of moves to undo is the fewest that opens a way.
 - **Undo** takes back exactly one move, and leaves the trip as it was before that move.
 - **Saving.** Keeping a purchase makes it its floor's best unless a shorter one is known, and changes no other floor's. Where two saved copies differ, each floor gets the shorter route. The routes read back unchanged from their saved text, and each gives back the very trip that was played. Stars follow from moves and par as described above.
@@ -58,7 +58,7 @@ These are claims in site/src/rules and replay/tape.stet. They hold for any floor
 - The page: that each key, button and swipe calls the right rule, that a pinch doesn't steer, that the tape is told to hold at each near miss, the captions, that no near miss's number is covered at the end of its tape, and the main figures and drawings of the store, the replay and the birthday. Following the hints finishes all twelve floors in par.
 - That the page's trip and its tape are of the floor that it names, and that the picture is never ahead of the trip. The page's tests check those after every event.
 - That an unfinished trip changes only by a move, Undo or Restart in its own store, wherever else the player goes.
-- That the browser keeps the routes, through a reload and in two tabs. They're saved twice, and one copy is of the kind that outlasts a crash, so losing or damaging either costs nothing. No test kills a browser, which was only tried by hand. The compiler checks that only a purchase and the sound button write to its storage. Two tabs that save within milliseconds of each other could still lose one purchase, and if neither copy can be read, that counts as no progress.
+- That the browser keeps the routes, through a reload and in two tabs. Each purchase saves them all twice, and one copy is of the kind that outlasts a crash, so after that, losing or damaging just one costs nothing. No test kills a browser, which was only tried by hand. The compiler checks that only a purchase and the sound button write to its storage. Two tabs that save within milliseconds of each other could still lose one purchase, and if neither copy can be read, that counts as no progress.
 - Which notes are chosen. No test hears them.
 
 ## The code
