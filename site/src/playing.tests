@@ -1,20 +1,33 @@
 // Helpers for the page's tests.
 import test_tabs { BrowserTab, css, wait }
 
+table arrow_for(letter: Char) -> Str {
+  'U' => "up"
+  'L' => "left"
+  'D' => "down"
+  else => "right"
+}
+
 // Presses an arrow for each letter of a route such as "UULD", and waits for the twins to get there.
 pub fn walk(tab: BrowserTab, route: Str) {
   for letter in route.chars {
-    tab.press(match letter {
-      'U' => "up"
-      'L' => "left"
-      'D' => "down"
-      else => "right"
-    })
-
+    tab.press(arrow_for(letter))
     wait(300ms)
   }
 
   wait(500ms)
+}
+
+// Like `walk`, but it doesn't wait for the picture, which makes a test much quicker.
+pub fn hurry(tab: BrowserTab, route: Str) {
+  for letter in route.chars { tab.press(arrow_for(letter)) }
+}
+
+pub fn go_to_floor(tab: BrowserTab, number: Int) { tab.click(css("nav button:nth-child({number})")) }
+
+pub fn play_on(tab: BrowserTab, number: Int, route: Str) {
+  go_to_floor(tab, number)
+  hurry(tab, route)
 }
 
 // Whether a twin is drawn standing on this square.
@@ -25,3 +38,8 @@ pub fn stands_on(tab: BrowserTab, who: Str, x: Int, y: Int) -> Bool {
 pub fn text_of(tab: BrowserTab, selector: Str) -> Text { tab.texts(css(selector)).join("|") }
 
 pub fn caption(tab: BrowserTab) -> Text { text_of(tab, ".caption [role=status]") }
+
+// The stars on a floor's button in the elevator.
+pub fn stars_on(tab: BrowserTab, number: Int) -> Int {
+  text_of(tab, "nav button:nth-child({number}) .stars").char_count()
+}

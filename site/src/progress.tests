@@ -1,6 +1,6 @@
 import random
 import test_tabs { TabStorageArea, css, open_tab, wait }
-import ./playing { text_of, walk }
+import ./playing { play_on, stars_on, text_of, walk }
 
 with test_tabs
 
@@ -116,4 +116,22 @@ test "routes that only one copy has are in both after the next purchase" {
   tab.store(area, key, none)
   tab.reload()
   expect text_of(tab, "nav .stars") == "★★★|★★"
+}
+
+test "a purchase that couldn't be saved outlasts another tab's, and is saved with the next" {
+  (first, second) = (open_tab("/"), open_tab("/"))
+  first.click("Turn sound off")
+  first.set_storage_full(true)
+  play_on(first, 1, "UULUURUUR")
+  first.set_storage_full(false)
+  play_on(second, 2, "UUURUUULL")
+  expect [1, 2].map(number => stars_on(first, number)) == [3, 3]
+  expect [1, 2].map(number => stars_on(second, number)) == [0, 3]
+  first.click("The birthday")
+  expect text_of(first, ".recorded b") == "Perfumery|Knitwear"
+  play_on(first, 3, "UUURULURDDR")
+  for tab in [first, second] {
+    tab.reload()
+    expect [1, 2, 3].map(number => stars_on(tab, number)) == [3, 3, 3]
+  }
 }
