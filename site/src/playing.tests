@@ -43,3 +43,5 @@ pub fn caption(tab: BrowserTab) -> Text { text_of(tab, ".caption [role=status]")
 pub fn stars_on(tab: BrowserTab, number: Int) -> Int {
   text_of(tab, "nav button:nth-child({number}) .stars").char_count()
 }
+
+pub fn is_warned(tab: BrowserTab) -> Bool { tab.has_text(css("body"), "couldn't be saved") }

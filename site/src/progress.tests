@@ -1,6 +1,6 @@
 import random
-import test_tabs { TabStorageArea, css, open_tab, wait }
-import ./playing { play_on, stars_on, text_of, walk }
+import test_tabs { BrowserTab, TabStorageArea, css, open_tab, wait }
+import ./playing { is_warned, play_on, stars_on, text_of, walk }
 
 with test_tabs
 
@@ -134,4 +134,74 @@ test "a purchase that couldn't be saved outlasts another tab's, and is saved wit
     tab.reload()
     expect [1, 2, 3].map(number => stars_on(tab, number)) == [3, 3, 3]
   }
+}
+
+// `stored` has each floor's stars in storage, and `earned` has those of each tab since it loaded.
+test "whenever storage fills up, a tab keeps its purchases, and saves them with its next" {
+  set_time_limit(120s)
+  var dice = random.new(each(0..6)), stored = [0, 0], earned = [[0, 0], [0, 0]]
+  tabs = [open_tab("/"), open_tab("/")]
+  tabs[0].click("Turn sound off")
+  for round in 0..8 {
+    (who, index, is_full) = (dice.below(2), dice.below(2), dice.below(2) == 0)
+
+    // The early routes are long ones, so that later ones have something to beat.
+    stars = 1 + dice.below(1 + round / 3)
+    route = "D".repeat([5, 1, 0][stars - 1]) + ["UULUURUUR", "UUURUUULL"][index]
+    was_warned = is_warned(tabs[who])
+    tabs[who].set_storage_full(is_full)
+    play_on(tabs[who], index + 1, route)
+    tabs[who].set_storage_full(false)
+    earned[who][index] = max(earned[who][index], stars)
+    if not is_full {
+      for i in 0..2 { stored[i] = max(stored[i], earned[who][i]) }
+    }
+
+    expect is_warned(tabs[who]) == (is_full and (was_warned or stars > stored[index]))
+    if dice.below(4) == 0 {
+      tabs[who].reload()
+      earned[who] = [0, 0]
+    }
+
+    for viewer, tab in tabs {
+      for i in 0..2 {
+        expect stars_on(tab, i + 1) == max(stored[i], earned[viewer][i])
+      }
+    }
+  }
+}
+
+// Whether floor 1's tape is of UULUURRUU, and not of UULUURUUR, which is as short.
+fn tape_ends_going_up(tab: BrowserTab) -> Bool {
+  tab.click("The birthday")
+  trail = tab.attribute(css(".recorded:first-child .trail.ava"), "points") else panic("no trail")
+  trail.ends_with("240,120 240,60")
+}
+
+test "of an unsaved route and a saved one that's as short, the newer is kept" {
+  (first, second, is_unsaved_newer) = (open_tab("/"), open_tab("/"), each(true, false))
+  first.click("Turn sound off")
+  if is_unsaved_newer { play_on(second, 1, "UULUURUUR") }
+  first.set_storage_full(true)
+  play_on(first, 1, "UULUURRUU")
+  first.set_storage_full(false)
+  if not is_unsaved_newer { play_on(second, 1, "UULUURUUR") }
+  play_on(second, 2, "UUURUUULL")
+  expect tape_ends_going_up(first) == is_unsaved_newer
+  play_on(first, 3, "UUURULURDDR")
+  expect tape_ends_going_up(second) == is_unsaved_newer
+}
+
+test "a late save keeps a route that the tab never heard of" {
+  tab = open_tab("/")
+  tab.click("Turn sound off")
+  tab.set_storage_full(true)
+  play_on(tab, 2, "UUURUUULL")
+  tab.set_storage_full(false)
+  (area, key) = each((TabStorageArea.local, "bag"), (TabStorageArea.unsent, "spare_bag"))
+  tab.store(area, key, perfume_in_par, is_heard: false)
+  play_on(tab, 3, "UUURULURDDR")
+  tab.store(area, key, none)
+  tab.reload()
+  expect [1, 2, 3].map(number => stars_on(tab, number)) == [3, 3, 3]
 }
