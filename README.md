@@ -34,6 +34,7 @@ Par is the fewest moves that a floor can take, and earns three stars. Up to half
 - **A near miss** is a run of ticks in which just one thing saved them: something tall was in the way, both were looking elsewhere, or they were up to a square out of range. A change in what saved them begins another. The replay holds at the tick when they were nearest, or the first such tick.
 - **Each twin comes in on a square of their own.** A plan is refused if its entrance is on the middle column, or is opposite a counter, a display or a walkway.
 - **Undo takes back one whole move, and saving never loses or worsens a best route.** Of two routes that are as short, the newer is kept.
+- **A purchase that can't be saved stays in its tab** while that's open, with its stars and tape. The player is warned, and it's saved along with that tab's next purchase.
 
 ## What's proved
 
@@ -58,7 +59,7 @@ These are claims in site/src/rules and replay/tape.stet. They hold for any floor
 - The page: that each key, button and swipe calls the right rule, that a pinch doesn't steer, that the tape is told to hold at each near miss, the captions, that no near miss's number is covered at the end of its tape, and the main figures and drawings of the store, the replay and the birthday. Following the hints finishes all twelve floors in par.
 - That the page's trip and its tape are of the floor that it names, and that the picture is never ahead of the trip. The page's tests check those after every event.
 - That an unfinished trip changes only by a move, Undo or Restart in its own store, wherever else the player goes.
-- That the browser keeps the routes, through a reload and in two tabs. Each purchase saves them all twice, and one copy is of the kind that outlasts a crash, so after that, losing or damaging just one costs nothing. No test kills a browser, which was only tried by hand. The compiler checks that only a purchase and the sound button write to its storage. Two tabs that save within milliseconds of each other could still lose one purchase, and if neither copy can be read, that counts as no progress.
+- That the browser keeps the routes, through a reload, in two tabs, and after storage has been full. Each purchase saves them all twice, and one copy is of the kind that outlasts a crash, so after that, losing or damaging just one costs nothing. No test kills a browser, which was only tried by hand. The compiler checks that only a purchase and the sound button write to its storage. Two tabs that save within milliseconds of each other could still lose one purchase, and if neither copy can be read, that counts as no progress.
 - Which notes are chosen. No test hears them.
 
 ## The code

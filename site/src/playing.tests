@@ -2,9 +2,9 @@
 import test_tabs { BrowserTab, css, wait }
 
 table arrow_for(letter: Char) -> Str {
-  'U' => "up"
-  'L' => "left"
-  'D' => "down"
+  'U'  => "up"
+  'L'  => "left"
+  'D'  => "down"
   else => "right"
 }
 
@@ -23,7 +23,9 @@ pub fn hurry(tab: BrowserTab, route: Str) {
   for letter in route.chars { tab.press(arrow_for(letter)) }
 }
 
-pub fn go_to_floor(tab: BrowserTab, number: Int) { tab.click(css("nav button:nth-child({number})")) }
+pub fn go_to_floor(tab: BrowserTab, number: Int) {
+  tab.click(css("nav button:nth-child({number})"))
+}
 
 pub fn play_on(tab: BrowserTab, number: Int, route: Str) {
   go_to_floor(tab, number)

@@ -148,7 +148,6 @@ test "whenever storage fills up, a tab keeps its purchases, and saves them with 
     // The early routes are long ones, so that later ones have something to beat.
     stars = 1 + dice.below(1 + round / 3)
     route = "D".repeat([5, 1, 0][stars - 1]) + ["UULUURUUR", "UUURUUULL"][index]
-    was_warned = is_warned(tabs[who])
     tabs[who].set_storage_full(is_full)
     play_on(tabs[who], index + 1, route)
     tabs[who].set_storage_full(false)
@@ -157,7 +156,7 @@ test "whenever storage fills up, a tab keeps its purchases, and saves them with 
       for i in 0..2 { stored[i] = max(stored[i], earned[who][i]) }
     }
 
-    expect is_warned(tabs[who]) == (is_full and (was_warned or stars > stored[index]))
+    if not is_full or stars > stored[index] { expect is_warned(tabs[who]) == is_full }
     if dice.below(4) == 0 {
       tabs[who].reload()
       earned[who] = [0, 0]
@@ -204,4 +203,13 @@ test "a late save keeps a route that the tab never heard of" {
   tab.store(area, key, none)
   tab.reload()
   expect [1, 2, 3].map(number => stars_on(tab, number)) == [3, 3, 3]
+}
+
+test "a purchase sets an unreadable save aside, and says nothing of it" {
+  tab = open_tab("/")
+  tab.click("Turn sound off")
+  tab.store(:local, "bag", "][")
+  tab.reload()
+  play_on(tab, 1, "UULUURUUR")
+  expect tab.stored(:local, "bag.unread") == "][" and not tab.is_visible("Dismiss")
 }

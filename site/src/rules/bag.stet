@@ -133,6 +133,13 @@ pub fn Bag.keep(edit self, purchase: Purchase) {
   @routes.push(SavedRoute { floor_number, route: purchase.trip.route() })
 }
 
+// This bag, once it has kept each of these purchases in turn.
+pub fn Bag.keeping(self, purchases: [Purchase]) -> Bag {
+  var bag = self
+  for purchase in purchases { bag.keep(purchase) }
+  bag
+}
+
 pub proof fn a_saved_bag_reads_back(bag: Bag) {
   claim json.try_decode<Bag>(json.encode(bag)) == bag
 }
