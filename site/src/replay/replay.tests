@@ -1,5 +1,5 @@
 import test_tabs { BrowserTab, css, open_tab, wait }
-import ../playing { stands_on, text_of, walk }
+import ../playing { play_on, stands_on, text_of, walk }
 
 with test_tabs
 
@@ -124,4 +124,44 @@ test "two near misses in one place both have their numbers showing" {
   tab.type("Position in the replay", "40")
   seventh = tab.bounding_box(css(".marker text", text: "7"))
   expect not seventh.overlaps(tab.bounding_box(css(".marker text", text: "8")))
+}
+
+fn watch_tape(number: Int, route: Str) -> BrowserTab {
+  tab = open_tab("/")
+  tab.click("Turn sound off")
+  play_on(tab, number, route)
+  tab.click("The birthday")
+  tab.click(css(".recorded"))
+  tab
+}
+
+test "a stretch behind the coats is one near miss, even if a display is on the line for a while" {
+  tab = watch_tape(6, "UUURUUURURRDRDDDR")
+  (coats, looking) = ("Hidden by the coats", "Both looking elsewhere")
+  expect tab.texts(css(".incidents span")) == [coats, coats, looking, coats, coats]
+  expect text_of(tab, ".incidents small").replace(" paces", "") == "5.0|4.2|3.2|3.2|1.4"
+  tab.click(css(".incidents li:last-child button"))
+  expect text_of(tab, "#tick") == "Tick 16 of 17"
+  for tick in 13..=17 {
+    tab.type("Position in the replay", "{tick}")
+    expect (text_of(tab, ".incidents [aria-current=true] b") == "5") == (14 <= tick <= 16)
+  }
+
+  // In the second, Ava is standing in the coats at (5, 4), with displays on the line too.
+  tab.click(css(".incidents li:nth-child(2) button"))
+  expect tab.attribute(css(".blip.ava"), "transform") == "translate(300 240)"
+  expect tab.attribute(css(".current .savior"), "d") == "M300,240m-30 -30h60v60h-60z"
+}
+
+test "a stretch behind a display and the coats is named at its nearest tick" {
+  tab = watch_tape(10, "ULLDRRRUUDRRUURULUURUUR")
+  expect text_of(tab, ".incidents h3") == "8 near misses"
+  fourth = ".incidents li:nth-child(4)"
+  expect text_of(tab, "{fourth} span, {fourth} small") == "Saved by a display|2.2 paces"
+  tab.click(css("{fourth} button"))
+  expect text_of(tab, "#tick").starts_with("Tick 19 of")
+  for tick in 18..=21 {
+    tab.type("Position in the replay", "{tick}")
+    expect (text_of(tab, ".incidents [aria-current=true] b") == "4") == (19 <= tick <= 20)
+  }
 }
