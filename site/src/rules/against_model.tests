@@ -26,18 +26,6 @@ fn scene_of(frame: Frame) -> Scene {
   Scene { ava: walker_of(frame.twins.ava), otto: walker_of(frame.twins.otto), ending }
 }
 
-// The luck that the replay shows on each tick.
-fn lucks_of(trip: Trip) -> List<Text?> {
-  var lucks = List<Text?>.filled(trip.frames.size, none)
-  for miss in find_near_misses(trip) {
-    for tick in miss.first..=miss.last {
-      lucks[tick] = if miss.luck is :display | :coats { "tall" } else { miss.luck.name }
-    }
-  }
-
-  lucks
-}
-
 // Unlike the twelve floors, these may have rings of walkways, dead ends and nothing to buy.
 fn random_floor(edit dice: random.Rng) -> (Model, Floor) {
   furniture = "==##%~~~^<v>12" + ".".repeat(dice.below(40))
@@ -82,7 +70,9 @@ test "on any floor, every tick and near miss is the model's" (seed: u64) {
   (model, floor) = random_floor(edit dice)
   var trip = Trip(floor)
   moves = wander(edit dice, model, edit trip, 60)
-  expect lucks_of(trip) == moves.flat_map(ticks => ticks).map(scene => model.luck(scene))
+  expect find_near_misses(trip)
+      .map(miss => (Text(miss.luck.name), miss.first, miss.closest, miss.last))
+    == model.near_misses(moves.flat_map(ticks => ticks))
 }
 
 test "on any floor, a hint is true of the model" (seed: u64) {

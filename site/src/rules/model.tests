@@ -53,11 +53,15 @@ fn looks_toward(a: Walker, b: Walker) -> Bool {
   F64((b.x - a.x) * a.looks.0 + (b.y - a.y) * a.looks.1) >= 0.7071 * distance(a, b)
 }
 
-// The line touches a square unless all four of its corners are on one side.
 fn Model.is_hidden(self, a: Walker, b: Walker) -> Bool {
+  @is_between('#', a, b) or @is_between('%', a, b)
+}
+
+// The line touches a square unless all four of its corners are on one side.
+fn Model.is_between(self, wanted: u8, a: Walker, b: Walker) -> Bool {
   for y in min(a.y, b.y)..=max(a.y, b.y) {
     for x in min(a.x, b.x)..=max(a.x, b.x) {
-      if @symbol(x, y) is not '#' | '%' { continue }
+      if @symbol(x, y) != wanted { continue }
       sides = [(-1, -1), (-1, 1), (1, -1), (1, 1)].map(
         ((across, down)) => (2 * (x - a.x) + across) * (b.y - a.y)
           - (2 * (y - a.y) + down) * (b.x - a.x)
@@ -105,7 +109,7 @@ pub fn Model.move(self, before: Scene, told: (Int, Int)) -> List<Scene> {
 }
 
 // Names the one thing that saved them, if it's a near miss.
-pub fn Model.luck(self, scene: Scene) -> Text? {
+fn Model.luck(self, scene: Scene) -> Text? {
   (ava, otto) = (scene.ava, scene.otto)
   var saviors = List<Text>()
   if @is_hidden(ava, otto) { saviors.push("tall") }
@@ -116,6 +120,28 @@ pub fn Model.luck(self, scene: Scene) -> Text? {
   } else {
     none
   }
+}
+
+// Each near miss's name, and its first, nearest and last ticks.
+pub fn Model.near_misses(self, scenes: [Scene]) -> List<(Text, Int, Int, Int)> {
+  var stretches = List<List<Int>>()
+  for tick, scene in scenes {
+    if @luck(scene) is none { continue }
+    if tick == 0 or @luck(scenes[tick - 1]) != @luck(scene) { stretches.push([]) }
+    stretches[stretches.size - 1].push(tick)
+  }
+
+  stretches.map(ticks => {
+    nearest = ticks.sorted_by(tick => distance(scenes[tick].ava, scenes[tick].otto))[0]
+    (@name_of(scenes[nearest]), ticks[0], nearest, ticks[ticks.size - 1])
+  })
+}
+
+fn Model.name_of(self, scene: Scene) -> Text {
+  luck = @luck(scene) else panic("it's no near miss")
+  if luck != "tall" { return luck }
+  is_in_coats = [scene.ava, scene.otto].any(twin => @symbol(twin.x, twin.y) == '%')
+  if is_in_coats or not @is_between('#', scene.ava, scene.otto) { "coats" } else { "display" }
 }
 
 // Tries every move from all that one move can reach, and then from all that two can, and so on.

@@ -1,5 +1,5 @@
 // A near miss is a stretch of a trip in which just one thing kept the twins from being spotted.
-import ./floor { Floor }
+import ./floor { Floor, Tile }
 import ./grid { Cell }
 import ./motion { Twins }
 import ./sight { distance_squared, faces, is_clear, obstruction, sees, sight_squared, touches }
@@ -13,6 +13,11 @@ pub table Luck | label: Str {
   coats        | "Hidden by the coats"
   looking_away | "Both looking elsewhere"
   too_far      | "Just out of sight"
+}
+
+// Displays and coats are one thing, "something tall".
+fn are_alike(one: Luck?, other: Luck) -> Bool {
+  one == other or (one is some(:display | :coats) and other is :display | :coats)
 }
 
 pub fn luck_in(floor: Floor, frame: Frame) -> Luck? {
@@ -48,19 +53,30 @@ spec fn is_close_call(floor: Floor, frame: Frame) -> Bool {
     and are_within(frame.twins, half_squares: 13)
 }
 
-// Whether what the replay says has saved them really has.
+// Whether what the replay says has saved them really has. Of a display and the coats, only one can
+// be.
 spec fn is_true_of(luck: Luck, floor: Floor, twins: Twins) -> Bool {
   (ava, otto) = (twins.ava, twins.otto)
+  is_in_the_coats = floor.tile(ava.at) == :coats or floor.tile(otto.at) == :coats
   match luck {
-    :display => any cell: Cell {
-      touches(ava.at, otto.at, cell) and floor.tile(cell) == :display
-    }
-    :coats => any cell: Cell {
-      touches(ava.at, otto.at, cell) and floor.tile(cell) == :coats
-    }
+    :display => is_on_the_line(:display, floor, twins) and not is_in_the_coats
+    :coats => is_on_the_line(:coats, floor, twins)
+      and (is_in_the_coats or not is_on_the_line(:display, floor, twins))
     :looking_away => not faces(ava, otto.at) and not faces(otto, ava.at)
     :too_far => not are_within(twins, half_squares: 11)
   }
+}
+
+spec fn is_on_the_line(tile: Tile, floor: Floor, twins: Twins) -> Bool {
+  any cell: Cell {
+    touches(twins.ava.at, twins.otto.at, cell) and floor.tile(cell) == tile
+  }
+}
+
+spec fn is_behind_something_tall(trip: Trip, tick: Int) -> Bool {
+  frame = trip.frames.get(tick) else return false
+  is_close_call(trip.floor, frame)
+    and not is_clear(trip.floor, frame.twins.ava.at, frame.twins.otto.at)
 }
 
 spec fn are_within(twins: Twins, half_squares: Int) -> Bool {
@@ -87,6 +103,20 @@ pub fn find_near_misses(trip: Trip) -> List<NearMiss> {
   // Every close call is in a near miss, and nothing else is.
   claim every tick, frame in trip.frames {
     is_covered(result, tick) == is_close_call(trip.floor, frame)
+  }
+
+  // Each is rightly named at its nearest tick.
+  claim every miss in result {
+    is_true_of(miss.luck, trip.floor, trip.frames[miss.closest].twins)
+  }
+
+  // One that's behind something tall is a whole stretch, and no more.
+  claim every miss in result {
+    if miss.luck is :display | :coats {
+      every tick in miss.first - 1..=miss.last + 1 {
+        is_behind_something_tall(trip, tick) == (miss.first <= tick <= miss.last)
+      }
+    }
   }
 
   spec lucks = trip.frames.map(frame => luck_in(trip.floor, frame))
@@ -124,7 +154,7 @@ fn run_from(first: Int, luck: Luck, lucks: [Luck?], gaps: [Int]) -> NearMiss {
   require 0 <= first < lucks.size and lucks[first] == luck
   require gaps.size == lucks.size
   claim result.first == first and is_real(result, lucks) and is_nearest(result, gaps)
-  claim result.last == lucks.size - 1 or lucks[result.last + 1] != result.luck
+  claim result.last == lucks.size - 1 or not are_alike(lucks[result.last + 1], result.luck)
 
   var miss = NearMiss { luck, first, closest: first, last: first }
   while miss.last + 1 < lucks.size and lucks[miss.last + 1] == luck {
@@ -141,14 +171,15 @@ spec fn is_covered(misses: [NearMiss], tick: Int) -> Bool {
 
 spec fn is_real(miss: NearMiss, lucks: [Luck?]) -> Bool {
   0 <= miss.first <= miss.closest <= miss.last < lucks.size
-    and (every tick in miss.first..=miss.last { lucks[tick] == miss.luck })
+    and lucks[miss.closest] == miss.luck
+    and (every tick in miss.first..=miss.last { are_alike(lucks[tick], miss.luck) })
 }
 
 // It has one kind of luck all through, and the ticks on either side of it don't.
 spec fn is_run(miss: NearMiss, lucks: [Luck?]) -> Bool {
   is_real(miss, lucks)
-    and (miss.first == 0 or lucks[miss.first - 1] != miss.luck)
-    and (miss.last == lucks.size - 1 or lucks[miss.last + 1] != miss.luck)
+    and (miss.first == 0 or not are_alike(lucks[miss.first - 1], miss.luck))
+    and (miss.last == lucks.size - 1 or not are_alike(lucks[miss.last + 1], miss.luck))
 }
 
 // If several ticks tie for nearest, `closest` is the first of them.
