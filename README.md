@@ -17,7 +17,6 @@ The spec doesn't settle these, so they're for the owner.
 - **Do two tabs need to save at the same instant?** If they buy within about five milliseconds, one purchase can be lost, which takes more than one pair of hands. A key for each saved route would prevent it, at the cost of a new saved format.
 - **Should the page say when neither saved copy can be read?** Today it just shows no progress, and the next purchase sets the unreadable text aside under another key.
 - **Is it a near miss if two things saved them?** Today it isn't, so twins who pass on either side of a display while looking ahead get no marker.
-- **What saved them if a display and the coats are both on the line?** Today it's whichever comes first in the plan's reading order. So one stretch behind a display can count as two near misses, when the coats come onto the line too.
 
 ## Playing
 
@@ -31,7 +30,8 @@ Par is the fewest moves that a floor can take, and earns three stars. Up to half
 - **Only the store makes their motion differ.** Walls, counters and displays stop a twin, polish keeps one sliding, and a walkway carries one its own way.
 - **They spot each other only along a clear line within view.** A twin sees 45 degrees to each side, for five and a half squares. The line runs between the middles of their squares, and is blocked if it touches a display or the coats, even at a corner or an end. That's checked on every tick, including those of a slide. Twins who land on one square or change places have bumped, which is also a meeting.
 - **A purchase needs both at the same kind of gift together,** on a tick when they don't meet.
-- **A near miss** is a run of ticks in which just one thing saved them: something tall was in the way, both were looking elsewhere, or they were up to a square out of range. A change in what saved them begins another. The replay holds at the tick when they were nearest, or the first such tick.
+- **A near miss** is a run of ticks in which just one thing saved them: something tall was in the way, both were looking elsewhere, or they were up to a square out of range. A change in what saved them begins another, but displays and coats count as one thing. The replay holds at the tick when they were nearest, or the first such tick.
+- **A near miss is named at its nearest tick.** Behind something tall, it's "Hidden by the coats" if a twin is standing in the coats or no display is on the line, and otherwise "Saved by a display". The replay outlines a square of that kind on the line.
 - **Each twin comes in on a square of their own.** A plan is refused if its entrance is on the middle column, or is opposite a counter, a display or a walkway.
 - **Undo takes back one whole move, and saving never loses or worsens a best route.** Of two routes that are as short, the newer is kept.
 - **A purchase that can't be saved stays in its tab** while that's open, with its stars and tape. The player is warned, and it's saved along with that tab's next purchase.
@@ -45,7 +45,7 @@ These are claims in site/src/rules and replay/tape.stet. They hold for any floor
 - **Sight.** Unless they've bumped, a twin spots the other exactly when that one is within view and the line is clear. A line is clear exactly when it has no point in a display or the coats.
 - **Meetings.** The twins bump exactly when they come to one point during a tick. No meeting goes unnoticed on any frame, including the first.
 - **Purchases.** One happens exactly when both stand on gifts of one kind and haven't met. They never buy the same single item.
-- **Near misses.** A trip's list has every tick on which just one thing saved them, and no other. Each entry is a whole run, names something that really saved them, and has its nearest tick. They're in order, and don't overlap. If a display and the coats are both on the line, the claims allow either name. The tape never runs past a tick that it's told to hold at.
+- **Near misses.** A trip's list has every tick on which just one thing saved them, and no other. Each entry is a whole run, so an unbroken stretch behind something tall is exactly one. It has its nearest tick, and the one name that's right for that tick. They're in order, and don't overlap. The square that's chosen for the outline is on the line, and of the kind named. The tape never runs past a tick that it's told to hold at.
 - **Hints.** The search's route buys the presents, no route is shorter, and it comes back with none only if there's none. So a hint's move begins a shortest route, and its count is right. "There's no way to the presents from here" is true, and the number of moves to undo is the fewest that opens a way.
 - **Undo** takes back exactly one move, and leaves the trip as it was before that move.
 - **Saving.** Keeping a purchase makes it its floor's best unless a shorter one is known, and changes no other floor's. Where two saved copies differ, each floor gets the shorter route. The routes read back unchanged from their saved text, and each gives back the very trip that was played. Stars follow from moves and par as described above.

@@ -2,8 +2,8 @@
 import ../rules/floor { Floor }
 import ../rules/grid { Cell, columns, rows }
 import ../rules/motion { Twin, Twins, Who }
-import ../rules/near_misses { NearMiss }
-import ../rules/sight { obstruction, sees }
+import ../rules/near_misses { NearMiss, savior }
+import ../rules/sight { sees }
 import ../rules/trip { Trip }
 import ../scene/gifts { GiftPicture }
 import ../scene/ground { degrees }
@@ -132,7 +132,7 @@ view Marker(trip: Trip, miss: NearMiss, number: Int, place: Place, is_current: B
   (from, to) = (twins.ava.at, twins.otto.at)
 
   <g class="marker" class.current={is_current}>
-    if obstruction(trip.floor, from, to) is some(cell) { <path class="savior" d={outline(cell)}/> }
+    if savior(trip.floor, twins) is some(cell) { <path class="savior" d={outline(cell)}/> }
     <polyline points="{middle(from)} {middle(to)}"/>
     <g transform="translate({place.x * side / 2} {place.y * side / 2})">
       <circle r="14"/>

@@ -2,7 +2,9 @@
 import ./floor { Floor, Tile }
 import ./grid { Cell }
 import ./motion { Twins }
-import ./sight { distance_squared, faces, is_clear, obstruction, sees, sight_squared, touches }
+import ./sight {
+  distance_squared, faces, first_on_line, is_clear, obstruction, sees, sight_squared, touches,
+}
 import ./trip { Frame, Trip }
 
 // This is about one square further than a twin can see.
@@ -33,12 +35,28 @@ pub fn luck_in(floor: Floor, frame: Frame) -> Luck? {
   (ava, otto) = (frame.twins.ava, frame.twins.otto)
   is_faced = faces(ava, otto.at) or faces(otto, ava.at)
   is_near = gap_squared(frame) <= sight_squared
-  match (is_faced, is_near, obstruction(floor, ava.at, otto.at)) {
+  match (is_faced, is_near, savior(floor, frame.twins)) {
     (true, true, some(cell)) => if floor.tile(cell) == :coats { :coats } else { :display }
     (false, true, none) => :looking_away
     (true, false, none) if gap_squared(frame) <= almost_in_sight_squared => :too_far
     else => none
   }
+}
+
+// The tall square that a near miss is named for, and that the replay outlines.
+pub fn savior(floor: Floor, twins: Twins) -> Cell? {
+  claim (result is none) == is_clear(floor, twins.ava.at, twins.otto.at)
+  claim if result is some(cell) {
+    touches(twins.ava.at, twins.otto.at, cell)
+      and floor.tile(cell) is :display | :coats
+      and (floor.tile(cell) == :display) == is_true_of(:display, floor, twins)
+      and (floor.tile(cell) == :coats) == is_true_of(:coats, floor, twins)
+  }
+
+  (from, to) = (twins.ava.at, twins.otto.at)
+  if floor.tile(from) == :coats { return from }
+  if floor.tile(to) == :coats { return to }
+  first_on_line(from, to, cell => floor.tile(cell) == :display) else obstruction(floor, from, to)
 }
 
 // Three things can keep the twins from being spotted. It's a close call if just one of them did,
@@ -127,7 +145,7 @@ pub fn find_near_misses(trip: Trip) -> List<NearMiss> {
   gather(trip.frames.map(frame => luck_in(trip.floor, frame)), trip.frames.map(gap_squared))
 }
 
-// Joins each run of ticks that have the same luck into one near miss.
+// Joins each run of ticks whose lucks are alike into one near miss, named for its nearest tick.
 fn gather(lucks: [Luck?], gaps: [Int]) -> List<NearMiss> {
   require gaps.size == lucks.size
 
@@ -157,11 +175,12 @@ fn run_from(first: Int, luck: Luck, lucks: [Luck?], gaps: [Int]) -> NearMiss {
   claim result.last == lucks.size - 1 or not are_alike(lucks[result.last + 1], result.luck)
 
   var miss = NearMiss { luck, first, closest: first, last: first }
-  while miss.last + 1 < lucks.size and lucks[miss.last + 1] == luck {
+  while miss.last + 1 < lucks.size and are_alike(lucks[miss.last + 1], luck) {
     miss.last += 1
     if gaps[miss.last] < gaps[miss.closest] { miss.closest = miss.last }
   }
 
+  miss.luck = lucks[miss.closest] else panic("every tick of a run has some luck")
   miss
 }
 

@@ -1,5 +1,5 @@
 import ./grid { Direction }
-import ./sketches { sketch }
+import ./sketches { at, sketch }
 
 fn misses_on(lines: [Str], route: [Direction]) -> List<NearMiss> {
   find_near_misses(Trip.along(sketch(lines), route))
@@ -31,4 +31,20 @@ test "twins who are kept apart by two things at once haven't had a near miss" {
 test "twins who come as near twice in one near miss were closest the first time" {
   expect misses_on([".....A"], [:up, :up])
     == [NearMiss { luck: :looking_away, first: 0, closest: 0, last: 2 }]
+}
+
+test "a display on the line gets the credit and the outline, unless a twin is in the coats" {
+  cases: List<(Text, Luck, Cell)> = [
+    ("...A.%#", :display, at(6, 0)),
+    ("...A.#%", :display, at(5, 0)),
+    ("...A..%", :coats, at(6, 0)),
+    ("...A%.#", :coats, at(4, 0)),
+    ("...A.%#.%", :coats, at(8, 0)),
+  ]
+
+  for (line, luck, square) in cases {
+    trip = Trip.along(sketch([line]), [:right])
+    expect find_near_misses(trip) == [NearMiss { luck, first: 1, closest: 1, last: 1 }]
+    expect savior(trip.floor, trip.now().twins) == square
+  }
 }

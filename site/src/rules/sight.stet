@@ -47,10 +47,20 @@ pub fn obstruction(floor: Floor, from: Cell, to: Cell) -> Cell? {
   claim if result is some(cell) { touches(from, to, cell) and floor.tile(cell).blocks_sight() }
   claim (result is none) == is_clear(floor, from, to)
 
+  first_on_line(from, to, cell => floor.tile(cell).blocks_sight())
+}
+
+// The first wanted square that the line touches, in reading order.
+pub fn first_on_line(from: Cell, to: Cell, is_wanted: pure fn(Cell) -> Bool) -> Cell? {
+  claim if result is some(cell) { touches(from, to, cell) and is_wanted(cell) }
+  claim if result is none {
+    every cell: Cell { not (touches(from, to, cell) and is_wanted(cell)) }
+  }
+
   for y in min(from.y, to.y)..=max(from.y, to.y) {
     for x in min(from.x, to.x)..=max(from.x, to.x) {
       cell = Cell { x, y }
-      if floor.tile(cell).blocks_sight() and touches(from, to, cell) { return cell }
+      if is_wanted(cell) and touches(from, to, cell) { return cell }
     }
   }
 
