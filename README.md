@@ -9,20 +9,11 @@ It's written in Stet, and drawn in HTML and SVG. Stet's pages are experimental, 
     stet prove          # proves the claims
     stet release        # writes the site to site/dist
 
-## Open questions
-
-The spec doesn't settle these, so they're for the owner.
-
-- **Should an unfinished trip outlast a reload, and should Undo take back a Restart?** Today either one loses the moves, and R is near the WASD keys. Saving trips would need a rule for two tabs on one floor.
-- **Do two tabs need to save at the same instant?** If they buy within about five milliseconds, one purchase can be lost, which takes more than one pair of hands. A key for each saved route would prevent it, at the cost of a new saved format.
-- **Should the page say when neither saved copy can be read?** Today it just shows no progress, and the next purchase sets the unreadable text aside under another key.
-- **Is it a near miss if two things saved them?** Today it isn't, so twins who pass on either side of a display while looking ahead get no marker.
-
 ## Playing
 
 Steer with the arrow keys, WASD, the pad or a one-finger swipe. Z undoes a move, R restarts the floor, H gives a hint, and X rings the squares that differ from their mirror images. The numbered buttons open any floor, and the cake shows the birthday, with your presents and replays so far.
 
-Par is the fewest moves that a floor can take, and earns three stars. Up to half as many again earns two. Undo and hints are free. An unfinished trip waits on its floor while you visit another or watch an old tape, and Z and R don't touch it from there. The browser keeps your best route on each floor, but a reload forgets unfinished trips.
+Par is the fewest moves that a floor can take, and earns three stars. Up to half as many again earns two. Undo and hints are free. An unfinished trip waits on its floor while you visit another or watch an old tape, and Z and R don't touch it from there. The browser keeps your best route and your unfinished trip on each floor.
 
 ## The rules
 
@@ -30,11 +21,22 @@ Par is the fewest moves that a floor can take, and earns three stars. Up to half
 - **Only the store makes their motion differ.** Walls, counters and displays stop a twin, polish keeps one sliding, and a walkway carries one its own way.
 - **They spot each other only along a clear line within view.** A twin sees 45 degrees to each side, for five and a half squares. The line runs between the middles of their squares, and is blocked if it touches a display or the coats, even at a corner or an end. That's checked on every tick, including those of a slide. Twins who land on one square or change places have bumped, which is also a meeting.
 - **A purchase needs both at the same kind of gift together,** on a tick when they don't meet.
-- **A near miss** is a run of ticks in which just one thing saved them: something tall was in the way, both were looking elsewhere, or they were up to a square out of range. A change in what saved them begins another, but displays and coats count as one thing. The replay holds at the tick when they were nearest, or the first such tick.
+- **A near miss** is a run of ticks in which just one thing saved them: something tall was in the way, both were looking elsewhere, or they were up to a square out of range. Twins saved by two things at once have no near miss. A change in what saved them begins another, but displays and coats count as one thing. The replay holds at the tick when they were nearest, or the first such tick.
 - **A near miss is named at its nearest tick.** Behind something tall, it's "Hidden by the coats" if a twin is standing in the coats or no display is on the line, and otherwise "Saved by a display". The replay outlines a square of that kind on the line.
 - **Each twin comes in on a square of their own.** A plan is refused if its entrance is on the middle column, or is opposite a counter, a display or a walkway.
 - **Undo takes back one whole move, and saving never loses or worsens a best route.** Of two routes that are as short, the newer is kept.
 - **A purchase that can't be saved stays in its tab** while that's open, with its stars and tape. The player is warned, and it's saved along with that tab's next purchase.
+- **Undo takes back a Restart.** When a floor's trip has no moves, Undo brings back, whole, the unfinished trip that the floor's last Restart threw away. That takes a fresh press, so a held key stops at no moves. A Restart with no moves changes nothing. The thrown-away trip is forgotten once it's brought back, at a purchase on that floor, and at a reload.
+- **An unfinished trip outlasts a reload,** even if it ended in a meeting. One that was restarted, or ended in a purchase, doesn't come back. The page opens on the floor whose trip was changed last, if that trip is unfinished and has a move, and otherwise on the first floor with no stars, or floor 1. Clearing away a purchase to try again doesn't count as a change.
+- **One tab never changes the trips of another that's open.** After a reload, each floor has the trip that was changed last, in whichever tab.
+- **A trip that comes back is the very trip that was played, on its own floor.** So if its saved text can't be read or played, or its last change couldn't be saved, a reload leaves that floor at its start. Play goes on with no warning when a trip can't be saved.
+- **Nothing that's done to an unfinished trip, or to its saved text, loses or worsens a best route.**
+
+## Limits
+
+- Two tabs that buy within milliseconds of each other may lose one purchase.
+- The best routes are saved twice. If neither copy can be read, the page shows no progress and no message, and the next purchase sets the unreadable text aside under another key.
+- Unfinished trips may not outlast a crash of the browser.
 
 ## What's proved
 
@@ -59,7 +61,7 @@ These are claims in site/src/rules and replay/tape.stet. They hold for any floor
 - The page: that each key, button and swipe calls the right rule, that a pinch doesn't steer, that the tape is told to hold at each near miss, the captions, that no near miss's number is covered at the end of its tape, and the main figures and drawings of the store, the replay and the birthday. Following the hints finishes all twelve floors in par.
 - That the page's trip and its tape are of the floor that it names, and that the picture is never ahead of the trip. The page's tests check those after every event.
 - That an unfinished trip changes only by a move, Undo or Restart in its own store, wherever else the player goes.
-- That the browser keeps the routes, through a reload, in two tabs, and after storage has been full. Each purchase saves them all twice, and one copy is of the kind that outlasts a crash, so after that, losing or damaging just one costs nothing. No test kills a browser, which was only tried by hand. The compiler checks that only a purchase and the sound button write to its storage. Two tabs that save within milliseconds of each other could still lose one purchase, and if neither copy can be read, that counts as no progress.
+- That the browser keeps the routes, through a reload, in two tabs, and after storage has been full. Each purchase saves them all twice, and one copy is of the kind that outlasts a crash, so after that, losing or damaging just one costs nothing. No test kills a browser, which was only tried by hand. The compiler checks that only a purchase and the sound button write to its storage.
 - Which notes are chosen. No test hears them.
 
 ## The code
