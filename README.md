@@ -49,7 +49,7 @@ These are claims in site/src/rules and replay/tape.stet. They hold for any floor
 - **Purchases.** One happens exactly when both stand on gifts of one kind and haven't met. They never buy the same single item.
 - **Near misses.** A trip's list has every tick on which just one thing saved them, and no other. Each entry is a whole run, so an unbroken stretch behind something tall is exactly one. It has its nearest tick, and the one name that's right for that tick. They're in order, and don't overlap. The square that's chosen for the outline is on the line, and of the kind named. The tape never runs past a tick that it's told to hold at.
 - **Hints.** The search's route buys the presents, no route is shorter, and it comes back with none only if there's none. So a hint's move begins a shortest route, and its count is right. "There's no way to the presents from here" is true, and the number of moves to undo is the fewest that opens a way.
-- **Undo** takes back exactly one move, and leaves the trip as it was before that move.
+- **Undo** takes back exactly one move, and leaves the trip as it was before that move. With no moves, it brings back the very trip that the floor's last Restart threw away, once. That trip is always unfinished and of that floor. Moves, undoing them and a Restart with no moves leave it waiting, and a purchase forgets it.
 - **Saving.** Keeping a purchase makes it its floor's best unless a shorter one is known, and changes no other floor's. Where two saved copies differ, each floor gets the shorter route. The routes read back unchanged from their saved text, and each gives back the very trip that was played. Stars follow from moves and par as described above.
 
 ## What's only tested
@@ -58,7 +58,7 @@ These are claims in site/src/rules and replay/tape.stet. They hold for any floor
 - That a route saved on each of the twelve floors by an earlier version still earns its stars.
 - That the search comes to an end, and that every slide and ride on the twelve floors ends by itself.
 - That a plan's characters become the right squares, and that up, down, left and right point the right ways.
-- The page: that each key, button and swipe calls the right rule, that a pinch doesn't steer, that the tape is told to hold at each near miss, the captions, that no near miss's number is covered at the end of its tape, and the main figures and drawings of the store, the replay and the birthday. Following the hints finishes all twelve floors in par.
+- The page: that each key, button and swipe calls the right rule, that a pinch doesn't steer, that a held key doesn't take back a Restart, that the tape is told to hold at each near miss, the captions, that no near miss's number is covered at the end of its tape, and the main figures and drawings of the store, the replay and the birthday. Following the hints finishes all twelve floors in par.
 - That the page's trip and its tape are of the floor that it names, and that the picture is never ahead of the trip. The page's tests check those after every event.
 - That an unfinished trip changes only by a move, Undo or Restart in its own store, wherever else the player goes.
 - That the browser keeps the routes, through a reload, in two tabs, and after storage has been full. Each purchase saves them all twice, and one copy is of the kind that outlasts a crash, so after that, losing or damaging just one costs nothing. No test kills a browser, which was only tried by hand. The compiler checks that only a purchase and the sound button write to its storage.

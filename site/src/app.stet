@@ -17,7 +17,7 @@ claim never uses Storage.set except [progress.record, sound.toggle]
 type Command = undo | restart | hint | differences
 
 live commands = [
-  shortcuts.Command { id: Command.undo, label: "Undo a move", keys: "z" },
+  shortcuts.Command { id: Command.undo, label: "Undo a move or a restart", keys: "z" },
   shortcuts.Command { id: Command.restart, label: "Restart the floor", keys: "r" },
   shortcuts.Command { id: Command.hint, label: "Get a hint", keys: "h" },
   shortcuts.Command { id: Command.differences, label: "Show the differences", keys: "x" },
@@ -29,8 +29,8 @@ var shows_help = false
 fn press(event: KeyEvent) {
   if not game.is_trip_showing { return }
   match @listener.press(event, @commands) {
-    some(:undo) => game.undo()
-    // Undo is the only command that's worth holding a key for.
+    // Undo is the only command that's worth holding a key for, and it stops short of a Restart.
+    some(:undo) => if game.moves > 0 or not event.repeat { game.undo() }
     some(_) if event.repeat => {}
     some(:restart) => game.restart()
     some(:hint) => game.ask_for_hint()

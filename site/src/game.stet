@@ -3,6 +3,7 @@ import ./progress
 import ./rules/advice { Advice, advise }
 import ./rules/bag { Purchase }
 import ./rules/departments { FloorNumber, department, floor_plan, top_floor }
+import ./rules/errand { Errand }
 import ./rules/grid { Direction }
 import ./rules/outcome { Outcome }
 import ./rules/trip { Trip }
@@ -15,9 +16,10 @@ pub var screen = Screen.store
 pub var floor_number: FloorNumber = progress.first_unfinished_floor() else 1
 
 // Each floor has a trip of its own, which waits there while the player is elsewhere.
-var trips = List.filled_by(top_floor, index => Trip(floor_plan(index + 1)))
+var errands = List.filled_by(top_floor, index => Errand(index + 1))
 
-pub live trip = @trips[@floor_number - 1]
+pub live trip = @errands[@floor_number - 1].trip
+pub live can_undo = @errands[@floor_number - 1].can_undo()
 
 // How many ticks the picture has shown.
 pub var time = 0.0
@@ -76,19 +78,23 @@ pub fn toggle_birthday() {
 pub fn review(bought: Purchase) { show(bought.floor_number, :replay(bought)) }
 
 pub fn restart() {
-  @trips[@floor_number - 1] = Trip(floor_plan(@floor_number))
+  if @moves == 0 { return }
+  @errands[@floor_number - 1].restart()
   show(@floor_number, :store)
 }
 
 pub fn steer(direction: Direction) {
-  @trips[@floor_number - 1].move(direction)
+  @errands[@floor_number - 1].move(direction)
   if @purchase is some(purchase) { progress.record(purchase) }
 }
 
 pub fn undo() {
+  was_at_start = @moves == 0
   @screen = :store
-  @trips[@floor_number - 1].undo()
-  @time = min(@time, F64(@trip.last_tick()))
+  @errands[@floor_number - 1].undo()
+
+  // A trip that's brought back isn't walked all over again.
+  if was_at_start or not @is_moving { @time = F64(@trip.last_tick()) }
 }
 
 pub fn ask_for_hint() { @advice = (@trip, advise(@trip)) }

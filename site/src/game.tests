@@ -1,6 +1,6 @@
 import random
-import test_tabs { BrowserTab, css, open_tab, role }
-import ./playing { stands_on, text_of, walk }
+import test_tabs { BrowserTab, css, open_tab, role, wait }
+import ./playing { caption, go_to_floor, hurry, open_muted_tab, play_on, stands_on, text_of, walk }
 
 with test_tabs
 
@@ -38,7 +38,7 @@ test "a second try at a floor is still there after watching the first one's tape
 // so no trip here comes to an end.
 test "wherever the player goes, a trip changes only by a move, Undo or Restart in its store" {
   set_time_limit(120s)
-  var dice = random.new(each(0..8)), made = [0, 0, 0]
+  var dice = random.new(each(0..8)), made = [0, 0, 0], thrown_away = [0, 0, 0]
   tab = open_tab("/")
   tab.click("Turn sound off")
   for key in "wwawwddww".chars { tab.press("{key}") }
@@ -57,10 +57,12 @@ test "wherever the player goes, a trip changes only by a move, Undo or Restart i
       else => {
         key = ["down", "down", "down", "z", "r"][dice.below(5)]
         if floor_in_play(tab) is some(number) {
-          made[number - 1] = match key {
-            "down" => made[number - 1] + 1
-            "z" => max(made[number - 1] - 1, 0)
-            else => 0
+          match (key, made[number - 1]) {
+            ("down", _) => made[number - 1] += 1
+            ("z", 0) => made[number - 1] = replace(edit thrown_away[number - 1], 0)
+            ("z", _) => made[number - 1] -= 1
+            (_, 0) => {}
+            else => thrown_away[number - 1] = replace(edit made[number - 1], 0)
           }
         }
 
@@ -75,4 +77,58 @@ test "wherever the player goes, a trip changes only by a move, Undo or Restart i
 // This is none on the replay and the birthday.
 fn floor_in_play(tab: BrowserTab) -> Int? {
   (try text_of(tab, ".panel hgroup .eyebrow").strip_prefix("Floor ")).to_int()
+}
+
+test "a held Z stops at no moves, and a fresh one brings back the trip that was restarted" {
+  tab = open_muted_tab()
+  play_on(tab, 3, "UUUR")
+  for _ in 0..2 { tab.press("r") }
+  hurry(tab, "UU")
+  tab.key_down("z")
+  for _ in 0..3 { tab.key_repeat("z") }
+  tab.key_up("z")
+  expect text_of(tab, "#moves") == "0" and not tab.is_disabled("Undo")
+  tab.press("z")
+  expect text_of(tab, "#moves") == "4" and stands_on(tab, "ava", 4, 4)
+  hurry(tab, "ULURDDR")
+  wait(3s)
+  expect text_of(tab, ".receipt dd") == "× 2|11|11"
+  tab.click("Try again")
+  expect tab.is_disabled("Undo")
+}
+
+test "Undo brings back just the last Restart's trip, once, on its own floor, meeting and all" {
+  tab = open_muted_tab()
+  for route in ["UUU", "DR"] {
+    hurry(tab, route)
+    tab.click("Restart")
+  }
+
+  go_to_floor(tab, 2)
+  expect tab.is_disabled("Undo")
+  go_to_floor(tab, 1)
+  tab.click("Undo")
+  expect text_of(tab, "#moves") == "2" and caption(tab).ends_with("The twins spotted each other.")
+  for _ in 0..2 { tab.click("Undo") }
+  expect tab.is_disabled("Undo")
+}
+
+test "a Restart with no moves doesn't even take away a hint" {
+  tab = open_muted_tab()
+  for key in ["h", "r"] { tab.press(key) }
+  expect caption(tab).starts_with("Send Ava") and tab.is_disabled("Undo")
+}
+
+test "a thrown-away trip is forgotten at a reload, and at a purchase even if that's undone" {
+  tab = open_muted_tab()
+  hurry(tab, "UU")
+  tab.press("r")
+  if each(true, false) {
+    tab.reload()
+  } else {
+    hurry(tab, "UULUURUUR")
+    for _ in 0..9 { tab.press("z") }
+  }
+
+  expect text_of(tab, "#moves") == "0" and tab.is_disabled("Undo")
 }

@@ -1,5 +1,12 @@
 // Helpers for the page's tests.
-import test_tabs { BrowserTab, css, wait }
+import test_tabs { BrowserTab, css, open_tab, wait }
+
+// Sound would move a test to Chromium, where it's several times slower.
+pub fn open_muted_tab() -> BrowserTab {
+  tab = open_tab("/")
+  tab.click("Turn sound off")
+  tab
+}
 
 table arrow_for(letter: Char) -> Str {
   'U'  => "up"

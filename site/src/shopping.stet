@@ -99,7 +99,7 @@ view WishList() {
 
 view Tools() {
   <div class="tools">
-    <button disabled={game.moves == 0} on.click={game.undo()}>
+    <button disabled={not game.can_undo} on.click={game.undo()}>
       <Icon name={icons.undo_2}/>"Undo"
     </button>
     <button disabled={game.moves == 0} on.click={game.restart()}>

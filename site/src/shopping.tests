@@ -100,7 +100,7 @@ test "undo and restart work in the middle of a step" {
   wait(80ms)
   tab.press("r")
   wait(1s)
-  expect stands_on(tab, "ava", 3, 7) and tab.is_disabled("Undo")
+  expect stands_on(tab, "ava", 3, 7) and tab.is_disabled("Restart") and not tab.is_disabled("Undo")
 }
 
 test "the elevator opens another floor, even in the middle of a step" {

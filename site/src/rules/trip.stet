@@ -92,6 +92,20 @@ pub fn Trip.route(self) -> List<Direction> {
   @frames.filter_map(frame => frame.control)
 }
 
+pub fn Trip.has_moves(self) -> Bool {
+  claim result == not route_of(@frames).is_empty()
+
+  @frames.any(frame => frame.control is not none)
+}
+
+// Whether it has a move, and is unfinished. A meeting doesn't finish a trip, since it can be
+// undone.
+pub fn Trip.is_under_way(self) -> Bool {
+  claim result == (@has_moves() and (@now().outcome == :shopping or @now().outcome.is_meeting()))
+
+  @has_moves() and @now().outcome is not :bought(_)
+}
+
 // A move is one tick with a control, and then as many without as the floor needs to let go.
 pub fn Trip.move(edit self, direction: Direction) {
   claim @floor == old @floor
