@@ -51,6 +51,7 @@ These are claims in site/src/rules and replay/tape.stet. They hold for any floor
 - **Hints.** The search's route buys the presents, no route is shorter, and it comes back with none only if there's none. So a hint's move begins a shortest route, and its count is right. "There's no way to the presents from here" is true, and the number of moves to undo is the fewest that opens a way.
 - **Undo** takes back exactly one move, and leaves the trip as it was before that move. With no moves, it brings back the very trip that the floor's last Restart threw away, once. That trip is always unfinished and of that floor. Moves, undoing them and a Restart with no moves leave it waiting, and a purchase forgets it.
 - **Saving.** Keeping a purchase makes it its floor's best unless a shorter one is known, and changes no other floor's. Where two saved copies differ, each floor gets the shorter route. The routes read back unchanged from their saved text, and each gives back the very trip that was played. Stars follow from moves and par as described above.
+- **Unfinished trips.** A trip's saved text gives back that very trip on its own floor, and nothing on another. A trip with no moves, or one that ended in a purchase, has no such text. Any text at all gives either the whole unfinished trip that it spells out for that floor, or no moves. Saving a trip writes only to keys that begin with `trip/`, and the best routes' don't.
 
 ## What's only tested
 
@@ -61,11 +62,11 @@ These are claims in site/src/rules and replay/tape.stet. They hold for any floor
 - The page: that each key, button and swipe calls the right rule, that a pinch doesn't steer, that a held key doesn't take back a Restart, that the tape is told to hold at each near miss, the captions, that no near miss's number is covered at the end of its tape, and the main figures and drawings of the store, the replay and the birthday. Following the hints finishes all twelve floors in par.
 - That the page's trip and its tape are of the floor that it names, and that the picture is never ahead of the trip. The page's tests check those after every event.
 - That an unfinished trip changes only by a move, Undo or Restart in its own store, wherever else the player goes.
-- That the browser keeps the routes, through a reload, in two tabs, and after storage has been full. Each purchase saves them all twice, and one copy is of the kind that outlasts a crash, so after that, losing or damaging just one costs nothing. No test kills a browser, which was only tried by hand. The compiler checks that only a purchase and the sound button write to its storage.
+- That the browser keeps the routes, through a reload, in two tabs, and after storage has been full. Each purchase saves them all twice, and one copy is of the kind that outlasts a crash, so after that, losing or damaging just one costs nothing. No test kills a browser, which was only tried by hand. The compiler checks that only saving a purchase, saving a trip and the sound button write to its storage.
 - Which notes are chosen. No test hears them.
 
 ## The code
 
-In site/src, rules/ has the game and its floor plans, with no vars or views, and rules/proofs/ has the search's lemmas. scene/ draws the store, and replay/ the overhead view. game.stet and progress.stet hold the state, and app.stet joins the screens.
+In site/src, rules/ has the game and its floor plans, with no vars or views, and rules/proofs/ has the search's lemmas. scene/ draws the store, and replay/ the overhead view. game.stet and progress.stet hold the state, saved_trips.stet keeps the unfinished trips, and app.stet joins the screens.
 
 The page uses Stet's look, icons, dialog, tooltips and shortcuts. Steering has its own key handler, since it has to tell a held key from a fresh press. The floor buttons aren't widgets/tabs, whose arrow keys would take over from steering. The near misses are a short list of buttons in a fixed order, so they don't use extra/data_table.

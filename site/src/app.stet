@@ -8,11 +8,12 @@ import ./game
 import ./help { Help }
 import ./progress
 import ./replay/replay { Replay }
+import ./saved_trips
 import ./shopping { Shopping }
 import ./sound
 
 // Nothing else on the page writes to the browser's storage, where the best routes are.
-claim never uses Storage.set except [progress.record, sound.toggle]
+claim never uses Storage.set except [progress.record, saved_trips.save, sound.toggle]
 
 type Command = undo | restart | hint | differences
 

@@ -7,6 +7,7 @@ import ./rules/errand { Errand }
 import ./rules/grid { Direction }
 import ./rules/outcome { Outcome }
 import ./rules/trip { Trip }
+import ./saved_trips
 
 const ticks_a_second = 6.0
 
@@ -16,13 +17,15 @@ pub var screen = Screen.store
 pub var floor_number: FloorNumber = progress.first_unfinished_floor() else 1
 
 // Each floor has a trip of its own, which waits there while the player is elsewhere.
-var errands = List.filled_by(top_floor, index => Errand(index + 1))
+var errands = List.filled_by(top_floor, index => saved_trips.load(index + 1))
 
-pub live trip = @errands[@floor_number - 1].trip
-pub live can_undo = @errands[@floor_number - 1].can_undo()
+live errand = @errands[@floor_number - 1]
+
+pub live trip = @errand.trip
+pub live can_undo = @errand.can_undo()
 
 // How many ticks the picture has shown.
-pub var time = 0.0
+pub var time = F64(@trip.last_tick())
 
 // Every purchase can be saved under this floor's number, and the picture is never ahead of the
 // trip.
@@ -77,21 +80,28 @@ pub fn toggle_birthday() {
 
 pub fn review(bought: Purchase) { show(bought.floor_number, :replay(bought)) }
 
+// A step that leaves the unfinished trip as it was mustn't save it over another tab's newer one.
+fn change(step: fn(edit Errand)) {
+  before = @errand.saved_text()
+  step(edit @errands[@floor_number - 1])
+  if @errand.saved_text() != before { saved_trips.save(@errand) }
+}
+
 pub fn restart() {
   if @moves == 0 { return }
-  @errands[@floor_number - 1].restart()
+  change(it => it.restart())
   show(@floor_number, :store)
 }
 
 pub fn steer(direction: Direction) {
-  @errands[@floor_number - 1].move(direction)
+  change(it => it.move(direction))
   if @purchase is some(purchase) { progress.record(purchase) }
 }
 
 pub fn undo() {
   was_at_start = @moves == 0
   @screen = :store
-  @errands[@floor_number - 1].undo()
+  change(it => it.undo())
 
   // A trip that's brought back isn't walked all over again.
   if was_at_start or not @is_moving { @time = F64(@trip.last_tick()) }

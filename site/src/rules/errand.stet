@@ -1,4 +1,5 @@
 // A floor's trip as the player makes it, along with the one that Undo can bring back.
+import json { Json }
 import ./departments { FloorNumber, floor_plan }
 import ./grid { Direction }
 import ./trip { Trip, route_of }
@@ -62,4 +63,53 @@ pub fn undo_takes_back_a_restart(errand: Errand, direction: Direction) -> Bool {
   after.undo()
   after.undo()
   after.trip == errand.trip
+}
+
+data SavedTrip { floor_number: Int, route: List<Direction> }
+SavedTrip is Json { is_saved = true }
+
+pub fn Errand.saved_text(self) -> Text? {
+  claim (result is not none) == @trip.is_under_way()
+  claim if result is some(text) {
+    json.try_decode<SavedTrip>(text) is some(saved)
+      and saved.floor_number == @floor_number
+      and saved.route == route_of(@trip.frames)
+  }
+
+  if not @trip.is_under_way() { return none }
+  json.encode(SavedTrip { floor_number: @floor_number, route: @trip.route() })
+}
+
+// Whatever the text is, this has either all of the trip that it gives for this floor, or none of
+// it.
+pub fn Errand.resumed(floor_number: FloorNumber, text: Text?) -> Errand {
+  claim result.floor_number == floor_number and result.discarded is none
+  claim if result.trip.has_moves() {
+    result.trip.is_under_way()
+      and text is some(found)
+      and json.try_decode<SavedTrip>(found) is some(saved)
+      and saved.floor_number == floor_number
+      and saved.route == route_of(result.trip.frames)
+  }
+
+  if text is some(found) and json.try_decode<SavedTrip>(found) is some(saved) {
+    trip = Trip.along(floor_plan(floor_number), saved.route)
+    if saved.floor_number == floor_number and trip.is_under_way() and trip.route() == saved.route {
+      return Errand { floor_number, trip }
+    }
+  }
+
+  Errand(floor_number)
+}
+
+// An unfinished trip comes back just as it was, on its own floor, and nothing else comes back.
+pub fn a_saved_trip_comes_back(errand: Errand, floor_number: FloorNumber) -> Bool {
+  claim result
+
+  back = Errand.resumed(floor_number, errand.saved_text())
+  if floor_number == errand.floor_number and errand.trip.is_under_way() {
+    back.trip == errand.trip
+  } else {
+    not back.can_undo()
+  }
 }

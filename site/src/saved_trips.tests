@@ -1,0 +1,73 @@
+import test_tabs { BrowserTab, open_tab, wait }
+import ./playing {
+  caption, go_to_floor, hurry, is_warned, open_muted_tab, play_on, stands_on, stars_on, text_of,
+}
+
+with test_tabs
+
+fn moves_on(tab: BrowserTab, number: Int) -> Int? {
+  go_to_floor(tab, number)
+  text_of(tab, "#moves").to_int()
+}
+
+test "after a reload the twins are where they were, and Undo takes back one move at a time" {
+  tab = open_muted_tab()
+  hurry(tab, "UUL")
+  for (x, y) in [(2, 5), (3, 5), (3, 6), (3, 7)] {
+    tab.reload()
+    expect stands_on(tab, "ava", x, y)
+    tab.press("z")
+  }
+}
+
+test "a meeting still shows after a reload, and can be taken back" {
+  tab = open_muted_tab()
+  hurry(tab, "R")
+  tab.reload()
+  expect caption(tab) == "“What are you doing here?” The twins spotted each other."
+  tab.click("Take it back")
+  expect text_of(tab, "#moves") == "0" and tab.is_disabled("Undo")
+}
+
+test "a saved trip that can't be read or played leaves just that floor at its start" {
+  tab = open_muted_tab()
+  play_on(tab, 3, "UUUR")
+  for (text, moves) in [
+    (`{"floor_number":1,"route":["up","up"]}`, 2),
+    (`{"floor_number":1,"route":["up","u`, 0),
+    (`{"floor_number":1,"route":["up","dawn"]}`, 0),
+    (`{"floor_number":3,"route":["up","up"]}`, 0),
+    // This goes on after a meeting, and the next ends in a purchase.
+    (`{"floor_number":1,"route":["right","up"]}`, 0),
+    (`{"floor_number":1,"route":["up","up","left","up","up","right","right","up","up"]}`, 0),
+  ] {
+    tab.store(:local, "trip/1", text)
+    tab.reload()
+    expect moves_on(tab, 1) == moves and stars_on(tab, 1) == 0 and moves_on(tab, 3) == 4
+  }
+}
+
+test "when a trip can't be saved, play goes on quietly, and no older trip comes back" {
+  (key, moves) = each(("up", 3), ("z", 1), ("r", 0))
+  tab = open_muted_tab()
+  play_on(tab, 2, "U")
+  play_on(tab, 3, "UU")
+  tab.set_storage_full(true)
+  tab.press(key)
+  expect moves_on(tab, 3) == moves and not is_warned(tab)
+  tab.reload()
+  expect moves_on(tab, 3) == 0 and moves_on(tab, 2) == 1
+}
+
+test "a press that changes no unfinished trip doesn't save over another tab's" {
+  (first, second) = (open_muted_tab(), open_tab("/"))
+  play_on(first, 1, "R")
+  play_on(first, 2, "UUURUUULL")
+  for number in 1..=3 { play_on(second, number, "UU") }
+  play_on(first, 1, "U")
+  go_to_floor(first, 2)
+  expect moves_on(first, 3) == 0
+  for key in ["z", "r"] { first.press(key) }
+  first.reload()
+  for number in 1..=3 { expect moves_on(first, number) == 2 }
+}
