@@ -14,7 +14,9 @@ const ticks_a_second = 6.0
 pub type Screen = store | replay(Purchase) | birthday
 
 pub var screen = Screen.store
-pub var floor_number: FloorNumber = progress.first_unfinished_floor() else 1
+
+pub var floor_number: FloorNumber =
+  saved_trips.floor_to_resume() else progress.first_unfinished_floor() else 1
 
 // Each floor has a trip of its own, which waits there while the player is elsewhere.
 var errands = List.filled_by(top_floor, index => saved_trips.load(index + 1))

@@ -71,3 +71,41 @@ test "a press that changes no unfinished trip doesn't save over another tab's" {
   first.reload()
   for number in 1..=3 { expect moves_on(first, number) == 2 }
 }
+
+fn floor_and_moves(tab: BrowserTab) -> Text { text_of(tab, ".panel hgroup .eyebrow, #moves") }
+
+test "the page opens on the trip that was changed last, unless that ended in a purchase" {
+  tab = open_muted_tab()
+  play_on(tab, 3, "UUUR")
+  play_on(tab, 12, "LUURURRDDLURURRDDDRD")
+  tab.reload()
+  expect floor_and_moves(tab) == "Floor 12|20"
+  hurry(tab, "DRURDLLL")
+  expect stars_on(tab, 12) == 3
+  tab.reload()
+  expect floor_and_moves(tab) == "Floor 1|0"
+  expect stars_on(tab, 12) == 3 and moves_on(tab, 12) == 0 and moves_on(tab, 3) == 4
+}
+
+test "an open tab keeps its own trips, and a reload brings the newest from any tab" {
+  (first, second) = (open_muted_tab(), open_tab("/"))
+  play_on(first, 3, "UUUR")
+  play_on(first, 4, "UUR")
+  play_on(second, 3, "UU")
+  expect moves_on(first, 3) == 4
+  first.reload()
+  expect floor_and_moves(first) == "Floor 3|2" and moves_on(first, 4) == 3
+}
+
+test "damage to the saved trips costs no stars, and the page opens on the first floor with none" {
+  tab = open_muted_tab()
+  hurry(tab, "UULUURUUR")
+  play_on(tab, 3, "UUUR")
+  damage = each("][", "3", "13")
+  for key in tab.stored_keys(:local) {
+    if key is not "bag" | "muted" { tab.store(:local, key, damage) }
+  }
+
+  tab.reload()
+  expect floor_and_moves(tab) == "Floor 2|0" and stars_on(tab, 1) == 3 and moves_on(tab, 3) == 0
+}
