@@ -62,6 +62,7 @@ These are claims in site/src/rules and replay/tape.stet. They hold for any floor
 - The page: that each key, button and swipe calls the right rule, that a pinch doesn't steer, that a held key doesn't take back a Restart, that the tape is told to hold at each near miss, the captions, that no near miss's number is covered at the end of its tape, and the main figures and drawings of the store, the replay and the birthday. Following the hints finishes all twelve floors in par.
 - That the page's trip and its tape are of the floor that it names, and that the picture is never ahead of the trip. The page's tests check those after every event.
 - That an unfinished trip changes only by a move, Undo or Restart in its own store, wherever else the player goes.
+- That the page saves a trip just when it changes, reads the trips only as it opens, and opens on the right floor. Two tabs that play and reload at random are compared with a plain model.
 - That the browser keeps the routes, through a reload, in two tabs, and after storage has been full. Each purchase saves them all twice, and one copy is of the kind that outlasts a crash, so after that, losing or damaging just one costs nothing. No test kills a browser, which was only tried by hand. The compiler checks that only saving a purchase, saving a trip and the sound button write to its storage.
 - Which notes are chosen. No test hears them.
 

@@ -1,4 +1,5 @@
-import test_tabs { BrowserTab, open_tab, wait }
+import random
+import test_tabs { BrowserTab, open_tab }
 import ./playing {
   caption, go_to_floor, hurry, is_warned, open_muted_tab, play_on, stands_on, stars_on, text_of,
 }
@@ -108,4 +109,92 @@ test "damage to the saved trips costs no stars, and the page opens on the first 
 
   tab.reload()
   expect floor_and_moves(tab) == "Floor 2|0" and stars_on(tab, 1) == 3 and moves_on(tab, 3) == 0
+}
+
+// A plain model of a tab, with each floor's routes as letters. `index` is its floor, counted
+// from 0.
+data Player {
+  index: Int = 0,
+  routes: List<Text> = ["", "", ""],
+  thrown_away: List<Text> = ["", "", ""],
+}
+
+type Effect = changed | bought | nothing
+
+// Presses one key, or makes a whole purchase. On these floors, no moves down or left end a trip.
+// Only the first two have purchases, so the page never opens beyond the third.
+fn Player.act(edit self, edit dice: random.Rng, tab: BrowserTab) -> Effect {
+  before = copy @routes[@index]
+  match dice.below(12) {
+    0 if @index < 2 => {
+      tab.press("r")
+      hurry(tab, ["UULUURUUR", "UUURUUULL"][@index])
+      go_to_floor(tab, @index + 1)
+      @routes[@index] = ""
+      @thrown_away[@index] = ""
+      return :bought
+    }
+    1..=2 => {
+      tab.press("r")
+      if before != "" { @thrown_away[@index] = replace(edit @routes[@index], "") }
+    }
+    3..=6 => {
+      tab.press("z")
+      @routes[@index] = if before == "" {
+        replace(edit @thrown_away[@index], "")
+      } else {
+        before.first_bytes(before.size - 1)
+      }
+    }
+    else => {
+      letter = ["D", "L"][dice.below(2)]
+      hurry(tab, letter)
+      @routes[@index] += letter
+    }
+  }
+
+  if @routes[@index] == before { :nothing } else { :changed }
+}
+
+test "whatever two tabs do, each keeps its trips, a reload brings the newest, and no stars are lost" {
+  set_time_limit(120s)
+  var dice = random.new(each(0..4)), players = [Player {}, Player {}]
+  var stored: List<Text> = ["", "", ""], last_changed = 0, stars = [0, 0, 0]
+  tabs = [open_muted_tab(), open_tab("/")]
+  for _ in 0..80 {
+    who = dice.below(2)
+    tab = tabs[who]
+    edit player = players[who]
+    match dice.below(7) {
+      0 => {
+        tab.reload()
+        index = if stored[last_changed] != "" {
+          last_changed
+        } else {
+          stars.find(0) else panic("the third has no stars")
+        }
+
+        player = Player { index, routes: stored }
+        lefts = stored[index].bytes.count(letter => letter == 'L')
+        expect stands_on(tab, "ava", max(3 - lefts, 0), 7)
+        for i in 0..3 { expect stars_on(tab, i + 1) == stars[i] }
+      }
+      1 => {
+        player.index = dice.below(3)
+        go_to_floor(tab, player.index + 1)
+      }
+      else => {
+        effect = player.act(edit dice, tab)
+        if effect == :bought { stars[player.index] = 3 }
+        if effect != :nothing {
+          stored[player.index] = player.routes[player.index]
+          last_changed = player.index
+        }
+      }
+    }
+
+    route = player.routes[player.index]
+    expect floor_and_moves(tab) == "Floor {player.index + 1}|{route.size}"
+    expect tab.is_disabled("Undo") == (route == "" and player.thrown_away[player.index] == "")
+  }
 }
