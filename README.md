@@ -11,7 +11,7 @@ It's written in Stet, and drawn in HTML and SVG. Stet's pages are experimental, 
 
 ## Playing
 
-Steer with the arrow keys, WASD, the pad or a one-finger swipe. Z undoes a move, R restarts the floor, H gives a hint, and X rings the squares that differ from their mirror images. The numbered buttons open any floor, and the cake shows the birthday, with your presents and replays so far.
+Steer with the arrow keys, WASD, the pad or a one-finger swipe. Z undoes a move or a Restart, R restarts the floor, H gives a hint, and X rings the squares that differ from their mirror images. The numbered buttons open any floor, and the cake shows the birthday, with your presents and replays so far.
 
 Par is the fewest moves that a floor can take, and earns three stars. Up to half as many again earns two. Undo and hints are free. An unfinished trip waits on its floor while you visit another or watch an old tape, and Z and R don't touch it from there. The browser keeps your best route and your unfinished trip on each floor.
 
@@ -63,7 +63,7 @@ These are claims in site/src/rules and replay/tape.stet. They hold for any floor
 - That the page's trip and its tape are of the floor that it names, and that the picture is never ahead of the trip. The page's tests check those after every event.
 - That an unfinished trip changes only by a move, Undo or Restart in its own store, wherever else the player goes.
 - That the page saves a trip just when it changes, reads the trips only as it opens, and opens on the right floor. Two tabs that play and reload at random are compared with a plain model.
-- That the browser keeps the routes, through a reload, in two tabs, and after storage has been full. Each purchase saves them all twice, and one copy is of the kind that outlasts a crash, so after that, losing or damaging just one costs nothing. No test kills a browser, which was only tried by hand. The compiler checks that only saving a purchase, saving a trip and the sound button write to its storage.
+- That the browser keeps the routes, through a reload, in two tabs, and after storage has been full, which includes joining a tab's unsaved purchases to the saved ones. Each purchase saves them all twice, and one copy is of the kind that outlasts a crash, so after that, losing or damaging just one costs nothing. No test kills a browser, which was only tried by hand. The compiler checks that only saving a purchase, saving a trip and the sound button write to its storage.
 - Which notes are chosen. No test hears them.
 
 ## The code

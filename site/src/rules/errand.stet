@@ -24,6 +24,12 @@ pub fn Errand.can_undo(self) -> Bool { @trip.has_moves() or @discarded is not no
 
 pub fn Errand.move(edit self, direction: Direction) {
   claim @floor_number == old @floor_number
+  claim if old @trip.now().outcome == :shopping {
+    route_of(@trip.frames) == route_of(old @trip.frames) + [direction]
+  } else {
+    @trip == old @trip
+  }
+
   claim @trip.now().outcome is :bought(_) or @discarded == old @discarded
 
   @trip.move(direction)
