@@ -32,6 +32,24 @@ Par is the fewest moves that a floor can take, and earns three stars. Up to half
 - **A trip that comes back is the very trip that was played, on its own floor.** So if its saved text can't be read or played, or its last change couldn't be saved, a reload leaves that floor at its start. Play goes on with no warning when a trip can't be saved.
 - **Nothing that's done to an unfinished trip, or to its saved text, loses or worsens a best route.**
 
+## Made floors
+
+The Workshop, in the header, holds one draft. Choose a brush, and click, tap or drag on the plan. On the keyboard, the arrows choose a square, Space or Enter paints it, and holding either while moving is a drag. Z undoes there too.
+
+- **The draft outlasts a reload,** and all tabs share it. It starts as carpet, with floor 1's entrance. "Start from" replaces it, name and all, with a blank or a copy of any of the twelve or of a floor on the shelf.
+- **The entrance brush** moves the entrance, and makes its new square carpet. It changes no other square, even with Mirror on or in a drag. Other brushes skip the entrance.
+- **Mirror** also paints the mirror square, with left and right walkways swapped. On the middle column, the brush paints just what it shows.
+- **Undo in the Workshop** takes back one stroke or "Start from", and never a move. One that changed nothing doesn't count. Undoing a stroke leaves the name alone. The steps are forgotten at a reload, and when another tab changes the draft.
+- **A name** is any text of up to 24 characters, counted as a reader would, so an emoji is one. A blank one is "Untitled".
+- **The verdict** is always the present draft's. It's the first of these that applies: the entrance is refused; there are more than three kinds of gift; no kind is on two squares; a ride would go round for ever, even out of reach; it can't be won; or its par. An endless ride's own squares are marked, and not those that only lead into it. "Play" and "Copy link" need a par.
+- **Every floor that can be played can be won, and its par is the fewest moves,** wherever it came from. No link or saved text holds a par.
+- **A made floor plays like the twelve.** Its wish list has the kinds that are on two squares or more, and its replay leads on to the shelf. The birthday counts only the twelve, and a copy of one of them is a floor of its own.
+- **The shelf** has every made floor that was played or opened by link, with the one that was added last at the top. Floors with the same squares and entrance are one floor, under the name that "Play" in the Workshop or a link last gave it. Removing one asks first, and forgets its route and trip. If another tab is still on that floor, its next move puts the floor back, without the old route.
+- **The rules above for best routes and unfinished trips cover made floors,** and two tabs don't lose each other's floors. A floor or a name that can't be saved stays in its tab, with a warning, just as a purchase does. A saved floor that's damaged is left out, and costs no other.
+- **Stars, routes and trips belong only to the floor that they were played on.** Nothing that's done with one floor changes another's.
+- **A link gives back the very floor and name that were shared,** and holds no route. Opening it shows that floor, and leaves the draft alone. Once the player goes to another floor or screen, the link leaves the address. If the browser won't copy a link, it's shown to be copied by hand.
+- **A link that's cut short or unreadable, or whose floor would get no par,** brings a message, and adds nothing. Anything after a `#` in the address is taken for a link.
+
 ## Limits
 
 - Two tabs that buy within milliseconds of each other may lose one purchase.
