@@ -17,7 +17,7 @@ Par is the fewest moves that a floor can take, and earns three stars. Up to half
 
 ## The rules
 
-- **The controls are mirrored.** On every tick, Otto gets Ava's control with left and right swapped. A move is one tick with a control, and then ticks with none until both twins have stopped sliding or riding, or for 100 ticks if a plan has a ring of walkways. A twin who's blocked still turns.
+- **The controls are mirrored.** On every tick, Otto gets Ava's control with left and right swapped. A move is one tick with a control, and then ticks with none until both twins have stopped sliding or riding, or for 416 ticks if a plan has a ring of walkways. No floor that can be played has one. A twin who's blocked still turns.
 - **Only the store makes their motion differ.** Walls, counters and displays stop a twin, polish keeps one sliding, and a walkway carries one its own way.
 - **They spot each other only along a clear line within view.** A twin sees 45 degrees to each side, for five and a half squares. The line runs between the middles of their squares, and is blocked if it touches a display or the coats, even at a corner or an end. That's checked on every tick, including those of a slide. Twins who land on one square or change places have bumped, which is also a meeting.
 - **A purchase needs both at the same kind of gift together,** on a tick when they don't meet.
@@ -61,7 +61,7 @@ The Workshop, in the header, holds one draft. Choose a brush, and click, tap or 
 These are claims in site/src/rules and replay/tape.stet. They hold for any floor plan that's accepted, and for calls that return. No claim says what the page draws.
 
 - **Controls.** Each frame of a trip follows from the one before, by one step function that's given mirrored controls and treats both twins alike. They always face mirrored ways, and nothing follows a meeting or a purchase.
-- **Motion.** In a symmetrical store they stay mirror images. In any store, their steps are mirrored unless they're being carried differently or just one is blocked. A walkway carries a twin its own way, and polish the way that they came, until something is in the way. Nothing else carries, and only walls, counters and displays block. Nobody is ever inside a counter or a display. A move runs until both have stopped, the trip ends, or the 100 ticks are up.
+- **Motion.** In a symmetrical store they stay mirror images. In any store, their steps are mirrored unless they're being carried differently or just one is blocked. A walkway carries a twin its own way, and polish the way that they came, until something is in the way. Nothing else carries, and only walls, counters and displays block. Nobody is ever inside a counter or a display. A move runs until both have stopped, the trip ends, or the 416 ticks are up.
 - **Sight.** Unless they've bumped, a twin spots the other exactly when that one is within view and the line is clear. A line is clear exactly when it has no point in a display or the coats.
 - **Meetings.** The twins bump exactly when they come to one point during a tick. No meeting goes unnoticed on any frame, including the first.
 - **Purchases.** One happens exactly when both stand on gifts of one kind and haven't met. They never buy the same single item.

@@ -100,7 +100,7 @@ pub fn Model.move(self, before: Scene, told: (Int, Int)) -> List<Scene> {
   var scenes: List<Scene> = [now]
   while now.ending == ""
       and (now.ava.carried else now.otto.carried) is not none
-      and scenes.size <= 100 {
+      and scenes.size <= 416 {
     now = @tick(now, none)
     scenes.push(now)
   }

@@ -11,3 +11,16 @@ pub fn sketch(lines: [Str]) -> Floor {
   if not lines.any(line => line.has('A')) { plan[rows - 1] = "A".pad_end(columns, fill: '.') }
   Floor.parse(plan.join("\n"), [:teapot, :robot]) else panic("the sketch isn't a floor")
 }
+
+// A move right takes Ava up and down ten columns and then along six rows, while Otto waits in the
+// coats. A move down then buys the teapots.
+pub const long_ride = [
+  "Av>v>v>v>v.=%",
+  "v~~~~~~~~~<.1",
+  ">~~~~~~~~~~~v",
+  "v~~~~~~~~~~~<",
+  ">~~~~~~~~~~~v",
+  "v~~~~~~~~~~~<",
+  ">~~~~~~~~~~~.",
+  ".>^>^>^>^>^.1",
+]

@@ -1,12 +1,13 @@
 // A visit to one floor, with every tick so far. The game and its replay are both drawn from this.
 import ./floor { Floor }
-import ./grid { Direction }
+import ./grid { Direction, columns, rows }
 import ./motion { Control, Twins, is_on_sound_footing }
 import ./outcome { Outcome, judge }
 import ./sight { sees }
 
-// A ring of walkways would never let go, so a move ends after this many ticks at the latest.
-const longest_ride = 100
+// A ride that's any longer has crossed some square the same way twice, and so would never let go.
+// A move ends after this many ticks at the latest.
+pub const longest_ride = columns * rows * 4
 
 // How things stand after a tick, and the control that Ava was given for it.
 pub data Frame { control: Control = none, twins: Twins, outcome: Outcome = :shopping }

@@ -1,4 +1,5 @@
-import ./sketches { at, sketch }
+import ./motion { Twin }
+import ./sketches { at, long_ride, sketch }
 
 fn ending(lines: [Str], route: [Direction]) -> Outcome {
   Trip.along(sketch(lines), route).now().outcome
@@ -40,7 +41,12 @@ test "nobody moves once the trip is over" {
 }
 
 test "a move onto a ring of walkways still ends" {
-  expect Trip.along(sketch(["A>v", ".^<"]), [:right]).last_tick() == 101
+  expect Trip.along(sketch(["A>v", ".^<"]), [:right]).last_tick() == 417
+}
+
+test "a ride that crosses itself runs to its end, however long it is" {
+  trip = Trip.along(sketch(long_ride), [:right])
+  expect trip.last_tick() == 154 and trip.now().twins.ava == Twin { at: at(12, 6), facing: :right }
 }
 
 test "undo takes back one whole move, which ended where a search expects" (
