@@ -24,14 +24,14 @@ pub fn Tile.blocks_walking(self) -> Bool { self is :counter | :display }
 pub fn Tile.blocks_sight(self) -> Bool { self is :display | :coats }
 
 // Ava comes in at the entrance, and Otto at its mirror image.
-pub type Floor { tiles: List<Tile>, pub readonly entrance: Cell }
+pub type Floor { pub readonly tiles: List<Tile>, pub readonly entrance: Cell }
   claim @tiles.size == columns * rows
   // Each twin has a square of their own to come in on, and can stand still there.
   claim @entrance != @entrance.mirrored()
   claim @tiles[index_of(@entrance)] == :carpet
   claim @tiles[index_of(@entrance.mirrored())] is not :counter | :display | :walkway(_)
 
-fn index_of(cell: Cell) -> Int { cell.y * columns + cell.x }
+pub fn index_of(cell: Cell) -> Int { cell.y * columns + cell.x }
 
 pub fn Floor.tile(self, cell: Cell) -> Tile { @tiles[index_of(cell)] }
 
@@ -76,10 +76,17 @@ pub fn Floor.parse(plan: Str, gifts: [Gift]) -> Floor? {
   }
 
   if tiles.size != columns * rows { return none }
-  door = try entrance
-  if door == door.mirrored() or tiles[index_of(door)] != :carpet { return none }
-  if tiles[index_of(door.mirrored())] is :counter | :display | :walkway(_) { return none }
-  Floor { tiles, entrance: door }
+  Floor.of(tiles, try entrance)
+}
+
+// This is none if either twin would have no square of their own to stand on.
+pub fn Floor.of(take tiles: List<Tile>, entrance: Cell) -> Floor? {
+  require tiles.size == columns * rows
+  claim if result is some(floor) { floor.tiles == tiles and floor.entrance == entrance }
+
+  if entrance == entrance.mirrored() or tiles[index_of(entrance)] != :carpet { return none }
+  if tiles[index_of(entrance.mirrored())] is :counter | :display | :walkway(_) { return none }
+  Floor { tiles, entrance }
 }
 
 fn parse_tile(symbol: u8, gifts: [Gift]) -> Tile? {
