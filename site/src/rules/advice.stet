@@ -7,7 +7,7 @@ import ./trip { Frame, Trip, frames_along, route_of }
 part proofs/advice
 
 // Whether a player who makes these moves from the entrance ends up with the presents.
-spec fn buys(floor: Floor, route: [Direction]) -> Bool {
+pub spec fn buys(floor: Floor, route: [Direction]) -> Bool {
   frames = frames_along(floor, route)
   frames[frames.size - 1].outcome is :bought(_)
 }

@@ -2,12 +2,14 @@
 import random
 import ./advice { Advice, advise }
 import ./departments { department }
+import ./design { Design }
 import ./floor { Floor }
 import ./grid { Direction, columns, rows }
 import ./model { Model, Scene, Walker, arrows }
 import ./motion { Twin }
 import ./near_misses { find_near_misses }
 import ./trip { Frame, Trip }
+import ./verdict { verdict_on }
 
 fn walker_of(twin: Twin) -> Walker {
   looks = (twin.facing.dx, twin.facing.dy)
@@ -93,5 +95,18 @@ test "on any floor, a hint is true of the model" (seed: u64) {
       expect model.fewest_moves(latest(moves[..moves.size - undos + 1])) is none
     }
     none => expect now.ending == "bought" or model.fewest_moves(model.start()) is none
+  }
+}
+
+test "on any floor, the verdict is the model's" (seed: u64) {
+  set_time_limit(120s)
+  var dice = random.new(seed)
+  (model, floor) = random_floor(edit dice)
+  expect model.verdict() == match verdict_on(Design.of(floor)) {
+    :no_pair => "no pair"
+    :endless(ring) => ring.map(cell => "{cell.x},{cell.y}").join(" ")
+    :unwinnable => "can't be won"
+    :playable(made) => "par {made.par}"
+    else => "refused"
   }
 }

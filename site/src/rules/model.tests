@@ -166,3 +166,33 @@ pub fn Model.fewest_moves(self, from: Scene) -> Int? {
 
   none
 }
+
+// The squares from which some ride comes back to the same square, going the same way.
+pub fn Model.rings(self) -> List<(Int, Int)> {
+  var found = List<(Int, Int)>()
+  for y in 0..=7 {
+    for x in 0..=12 {
+      if arrows.any(way => @comes_round(Walker { x, y, carried: way })) { found.push((x, y)) }
+    }
+  }
+
+  found
+}
+
+fn Model.comes_round(self, start: Walker) -> Bool {
+  var walker = start, been = Set<Walker>()
+  while walker.carried is not none and not been.has(walker) {
+    been.add(walker)
+    walker = @walk(walker, none)
+  }
+
+  walker == start
+}
+
+// The Workshop's verdict, for a plan whose entrance is sound and which has two kinds at most.
+pub fn Model.verdict(self) -> Text {
+  squares = @lines.join("").bytes
+  if squares.count(it => it == '1') < 2 and squares.count(it => it == '2') < 2 { return "no pair" }
+  if not @rings().is_empty() { return @rings().map(((x, y)) => "{x},{y}").join(" ") }
+  if @fewest_moves(@start()) is some(par) { "par {par}" } else { "can't be won" }
+}

@@ -26,7 +26,7 @@ pub fn mirror(control: Control) -> Control {
   (try control).mirrored()
 }
 
-fn Twin.step(self, floor: Floor, control: Control) -> Twin {
+pub fn Twin.step(self, floor: Floor, control: Control) -> Twin {
   // The store can stop a twin or carry one along, but only the control turns them.
   claim result.facing == (control else @facing)
   claim (result.at.x - @at.x).abs() + (result.at.y - @at.y).abs() <= 1
