@@ -26,7 +26,9 @@ h2 { font-family: var(--font-heading); }
 
 button { border-color: var(--line); background: #ffffff12; color: inherit; }
 button:enabled:hover { border-color: var(--brass); }
-button.primary, button[aria-pressed="true"] { background: var(--brass); color: var(--ink); }
+button.primary, button[aria-pressed="true"], button.icon[aria-current="true"] { background: var(--brass); color: var(--ink); }
+button[role="menuitem"] { background: none; }
+button[role="menuitem"]:focus { background: #ffffff24; }
 button svg { color: inherit; }
 
 /* A screen has a picture with a caption under it, and a panel beside them. */

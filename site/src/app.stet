@@ -11,9 +11,11 @@ import ./replay/replay { Replay }
 import ./saved_trips
 import ./shopping { Shopping }
 import ./sound
+import ./workshop/draft
+import ./workshop/workshop { Workshop }
 
 // Nothing else on the page writes to the browser's storage, where the best routes are.
-claim never uses Storage.set except [progress.record, saved_trips.save, sound.toggle]
+claim never uses Storage.set except [progress.record, saved_trips.save, sound.toggle, draft.save]
 
 type Command = undo | restart | hint | differences
 
@@ -28,6 +30,7 @@ var listener = shortcuts.Listener()
 var shows_help = false
 
 fn press(event: KeyEvent) {
+  if game.screen == :workshop and @listener.press(event, @commands) == :undo { draft.take_back() }
   if not game.is_trip_showing { return }
   match @listener.press(event, @commands) {
     // Undo is the only command that's worth holding a key for, and it stops short of a Restart.
@@ -51,6 +54,12 @@ view Page() {
       <Elevator/>
       <div class="extras">
         <IconButton
+          label="The Workshop"
+          icon={icons.hammer}
+          aria-current={game.screen == :workshop}
+          on.click={game.open_workshop()}
+        />
+        <IconButton
           label="The birthday"
           icon={icons.cake}
           aria-pressed={game.screen == :birthday}
@@ -72,6 +81,7 @@ view Page() {
       :store => <Shopping/>
       :replay(purchase) => <Replay purchase={purchase}/>
       :birthday => <Birthday/>
+      :workshop => <Workshop/>
     }
     if @shows_help {
       <Help on.close={@shows_help = false}><shortcuts.Sheet commands={@commands}/></Help>

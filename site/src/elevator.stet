@@ -10,7 +10,7 @@ pub view Elevator() {
       stars = progress.best_on(number)?.stars() else 0
       <button
         aria-label="Floor {number}: {name}"
-        aria-current={number == game.floor_number and game.screen != :birthday}
+        aria-current={number == game.floor_number and game.screen is :store | :replay(_)}
         data-tip="{name}, {stars} of 3 stars"
         on.click={game.visit(number)}
       >

@@ -11,7 +11,7 @@ import ./saved_trips
 
 const ticks_a_second = 6.0
 
-pub type Screen = store | replay(Purchase) | birthday
+pub type Screen = store | replay(Purchase) | birthday | workshop
 
 pub var screen = Screen.store
 
@@ -60,7 +60,7 @@ pub live outcome: Outcome = if @is_moving { :shopping } else { @trip.now().outco
 pub live is_trip_showing = match @screen {
   :store => true
   :replay(bought) => bought.trip == @trip
-  :birthday => false
+  :birthday | :workshop => false
 }
 
 fn show(number: FloorNumber, next: Screen) {
@@ -79,6 +79,8 @@ pub fn visit(number: FloorNumber) {
 pub fn toggle_birthday() {
   @screen = if @screen == :birthday { :store } else { :birthday }
 }
+
+pub fn open_workshop() { @screen = :workshop }
 
 pub fn review(bought: Purchase) { show(bought.floor_number, :replay(bought)) }
 

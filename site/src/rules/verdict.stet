@@ -8,6 +8,9 @@ import ./trip { Trip }
 
 pub const most_kinds = 3
 
+// The color of every made floor's walls and counters.
+pub const made_hue = 262
+
 pub type MadeFloor { pub readonly floor: Floor, pub readonly par: Int }
   // It can be won in par, and in no fewer moves.
   claim any route: List<Direction> { buys(@floor, route) and route.size == @par }

@@ -1,0 +1,38 @@
+// Helpers for the tests of made floors. A square is its column and row, from 1, as in the ticket.
+import test_tabs { BrowserTab, css, role }
+import ./playing { open_muted_tab }
+
+pub fn open_workshop() -> BrowserTab {
+  tab = open_muted_tab()
+  tab.click("The Workshop")
+  tab
+}
+
+pub fn square(x: Int, y: Int) -> Text { css("#square-{x}-{y}") }
+
+pub fn paint(tab: BrowserTab, brush: Str, x: Int, y: Int) {
+  tab.click(role(:radio, brush))
+  tab.click(square(x, y))
+}
+
+pub fn tile_at(tab: BrowserTab, x: Int, y: Int) -> Text {
+  label = tab.attribute(square(x, y), "aria-label") else panic("a square has no label")
+  label.replace("Column {x}, row {y}: ", "")
+}
+
+pub fn count_of(tab: BrowserTab, tile: Str) -> Int {
+  tab.count(css("[role=gridcell][aria-label*=': {tile}']"))
+}
+
+pub fn start_from(tab: BrowserTab, choice: Str) {
+  tab.click("Start from")
+  tab.click(role(:menuitem, choice))
+}
+
+// This leaves Mirror off.
+pub fn paint_tea_floor(tab: BrowserTab) {
+  if tab.is_checked("Mirror") { tab.click("Mirror") }
+  paint(tab, "teapot", 4, 5)
+  tab.click(square(10, 4))
+  paint(tab, "counter", 4, 4)
+}
