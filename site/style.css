@@ -40,7 +40,7 @@ button svg { color: inherit; }
 .caption p { flex: 1; font: 1.2rem / 1.3 var(--font-heading); }
 .panel { flex-direction: column; padding: 1.1rem; }
 .panel hgroup { text-align: center; }
-.panel h2 { font-size: 1.9rem; }
+.panel h2 { font-size: 1.9rem; overflow-wrap: anywhere; white-space: pre-wrap; }
 
 .eyebrow {
   color: var(--brass);

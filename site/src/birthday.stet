@@ -32,9 +32,9 @@ pub view Birthday() {
     <div class="tapes">
       for number in 1..=top_floor {
         if progress.best_on(number) is some(purchase) {
-          <Monitor purchase={purchase}/>
+          <Monitor name={department(number).name} purchase={purchase}/>
         } else {
-          <button class="plain" on.click={game.visit(number)}>
+          <button class="plain" on.click={game.visit(:numbered(number))}>
             <span class="blank">"Go shopping"</span>
             <b>{department(number).name}</b>
             <small>"No tape yet"</small>
@@ -45,13 +45,13 @@ pub view Birthday() {
   </section>
 }
 
-view Monitor(purchase: Purchase) {
+view Monitor(name: Str, purchase: Purchase) {
   trip = purchase.trip
   misses = find_near_misses(trip)
 
   <button class="plain recorded" on.click={game.review(purchase)}>
     <Overhead trip={trip} misses={misses} time={F64(trip.last_tick())} label="Replay"/>
-    <b>{department(purchase.floor_number).name}</b>
+    <b>{name}</b>
     <small>
       "{"★".repeat(purchase.stars())} {misses.size.with_noun("near miss", "near misses")}"
     </small>

@@ -10,9 +10,9 @@ pub view Elevator() {
       stars = progress.best_on(number)?.stars() else 0
       <button
         aria-label="Floor {number}: {name}"
-        aria-current={number == game.floor_number and game.screen is :store | :replay(_)}
+        aria-current={game.venue.number() == number and game.screen is :store | :replay(_)}
         data-tip="{name}, {stars} of 3 stars"
-        on.click={game.visit(number)}
+        on.click={game.visit(:numbered(number))}
       >
         "{number}"
         if stars > 0 { <span class="stars">{"★".repeat(stars)}</span> }

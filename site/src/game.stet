@@ -2,11 +2,14 @@
 import ./progress
 import ./rules/advice { Advice, advise }
 import ./rules/bag { Purchase }
-import ./rules/departments { FloorNumber, department, floor_plan, top_floor }
+import ./rules/departments { department }
+import ./rules/design { Name, or_untitled }
 import ./rules/errand { Errand }
 import ./rules/grid { Direction }
 import ./rules/outcome { Outcome }
 import ./rules/trip { Trip }
+import ./rules/venue { Venue }
+import ./rules/verdict { MadeFloor, made_hue }
 import ./saved_trips
 
 const ticks_a_second = 6.0
@@ -15,13 +18,16 @@ pub type Screen = store | replay(Purchase) | birthday | workshop
 
 pub var screen = Screen.store
 
-pub var floor_number: FloorNumber =
-  saved_trips.floor_to_resume() else progress.first_unfinished_floor() else 1
+pub var venue: Venue = saved_trips.floor_to_resume() else usual_floor()
+
+fn usual_floor() -> Venue { :numbered(progress.first_unfinished_floor() else 1) }
+
+var made_name: Name = ""
 
 // Each floor has a trip of its own, which waits there while the player is elsewhere.
-var errands = List.filled_by(top_floor, index => saved_trips.load(index + 1))
+var errands = Map.of([@venue], first => (first.key(), saved_trips.load(first)))
 
-live errand = @errands[@floor_number - 1]
+live errand = @errands.get(@venue.key()) else panic("the floor was never shown")
 
 pub live trip = @errand.trip
 pub live can_undo = @errand.can_undo()
@@ -29,13 +35,13 @@ pub live can_undo = @errand.can_undo()
 // How many ticks the picture has shown.
 pub var time = F64(@trip.last_tick())
 
-// Every purchase can be saved under this floor's number, and the picture is never ahead of the
+// Every purchase can be saved as this floor's, and the picture is never ahead of the
 // trip.
-tested claim @trip.floor == floor_plan(@floor_number)
+tested claim @trip.floor == @venue.floor()
 tested claim 0.0 <= @time <= F64(@trip.last_tick())
 
 // A tape is shown under its own floor's name.
-tested claim if @screen is :replay(bought) { bought.floor_number == @floor_number }
+tested claim if @screen is :replay(bought) { bought.venue == @venue }
 
 pub var shows_differences = false
 
@@ -48,9 +54,11 @@ pub live hint: Advice? = if @advice is some((asked_on, given)) and asked_on == @
   none
 }
 
-pub live shop = department(@floor_number)
+pub live shop = @venue.number().map(department)
+pub live name: Text = @shop?.name else @made_name
+pub live hue = @shop?.hue else made_hue
 pub live moves = @trip.route().size
-pub live purchase = Purchase.ending(@floor_number, @trip)
+pub live purchase = Purchase.ending(@venue, @trip)
 pub live is_moving = @time < F64(@trip.last_tick())
 
 // Nothing is announced until the picture has shown it.
@@ -63,17 +71,24 @@ pub live is_trip_showing = match @screen {
   :birthday | :workshop => false
 }
 
-fn show(number: FloorNumber, next: Screen) {
-  @floor_number = number
+fn show(place: Venue, next: Screen) {
+  if not @errands.has(place.key()) { @errands[place.key()] = saved_trips.load(place) }
+  @venue = place
   @screen = next
   @time = F64(@trip.last_tick())
   @advice = none
 }
 
 // Goes back to this floor's trip, or begins another if that one has ended in a purchase.
-pub fn visit(number: FloorNumber) {
-  show(number, :store)
+pub fn visit(place: Venue) {
+  show(place, :store)
   if @purchase is not none { restart() }
+}
+
+// Visits a floor from the Workshop or a link, either of which gives it a name.
+pub fn play(made: MadeFloor, given: Name) {
+  @made_name = or_untitled(given)
+  visit(:made(made))
 }
 
 pub fn toggle_birthday() {
@@ -82,24 +97,26 @@ pub fn toggle_birthday() {
 
 pub fn open_workshop() { @screen = :workshop }
 
-pub fn review(bought: Purchase) { show(bought.floor_number, :replay(bought)) }
+pub fn review(bought: Purchase) { show(bought.venue, :replay(bought)) }
 
 // A step that leaves the unfinished trip as it was mustn't save it over another tab's newer one.
 fn change(step: fn(edit Errand)) {
   before = @errand.saved_text()
-  step(edit @errands[@floor_number - 1])
+  key = @venue.key()
+  edit current = @errands.get(key) else panic("the floor was never shown")
+  step(edit current)
   if @errand.saved_text() != before { saved_trips.save(@errand) }
 }
 
 pub fn restart() {
   if @moves == 0 { return }
   change(it => it.restart())
-  show(@floor_number, :store)
+  show(@venue, :store)
 }
 
 pub fn steer(direction: Direction) {
   change(it => it.move(direction))
-  if @purchase is some(purchase) { progress.record(purchase) }
+  if @purchase is some(purchase) and @venue is :numbered(_) { progress.record(purchase) }
 }
 
 pub fn undo() {

@@ -35,7 +35,7 @@ pub fn record(purchase: Purchase) {
 }
 
 pub fn best_on(floor_number: FloorNumber) -> Purchase? {
-  @purchases.first_where(purchase => purchase.floor_number == floor_number)
+  @purchases.first_where(purchase => purchase.venue == :numbered(floor_number))
 }
 
 pub fn first_unfinished_floor() -> FloorNumber? {

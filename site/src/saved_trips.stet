@@ -2,27 +2,33 @@
 // damaging one touches no other. They aren't slots, since a tab reads them only as it opens.
 import ./rules/departments { FloorNumber }
 import ./rules/errand { Errand }
+import ./rules/venue { Venue }
 
 const last_floor_key = "trip/last_floor"
 
-fn key_for(floor_number: FloorNumber) -> Text { "trip/{floor_number}" }
+fn key_for(venue: Venue) -> Text { "trip/{venue.key()}" }
 
-pub fn load(floor_number: FloorNumber) -> Errand {
-  Errand.resumed(floor_number, Storage.get(:local, key_for(floor_number)))
-}
+// A trip is only played through once its floor is visited, but its text is from when the tab
+// opened.
+var texts = Map.of(
+  Storage.keys(:local).filter(key => key.starts_with("trip/")),
+  key => (key, Storage.get(:local, key)),
+)
+
+pub fn load(venue: Venue) -> Errand { Errand.resumed(venue, @texts.get(key_for(venue)) else none) }
 
 // The floor whose trip was changed last, if that trip is unfinished and has a move.
-pub fn floor_to_resume() -> FloorNumber? {
-  floor_number = try FloorNumber.of(try Storage.get(:local, last_floor_key)?.to_int())
-  if load(floor_number).trip.is_under_way() { floor_number } else { none }
+pub fn floor_to_resume() -> Venue? {
+  venue = Venue.numbered(try FloorNumber.of(try Storage.get(:local, last_floor_key)?.to_int()))
+  if load(venue).trip.is_under_way() { venue } else { none }
 }
 
 pub fn save(errand: Errand) {
   // So it can't touch the best routes.
   claim before Storage.set(_, key, _) { key.starts_with("trip/") }
 
-  put(key_for(errand.floor_number), errand.saved_text())
-  put(last_floor_key, if errand.trip.is_under_way() { "{errand.floor_number}" } else { none })
+  put(key_for(errand.venue), errand.saved_text())
+  put(last_floor_key, if errand.trip.is_under_way() { errand.venue.key() } else { none })
 }
 
 // If there's no room, the old text goes too, or a reload would bring back what's out of date.

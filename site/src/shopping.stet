@@ -9,6 +9,8 @@ import ./scene/gifts { GiftPair }
 import ./scene/overlays { Differences, HintArrow }
 import ./scene/scene { Scene }
 
+const made_tip = "This floor was built in the Workshop, and it can be done. Get both twins to matching gifts unseen."
+
 pub view Shopping() {
   <div class="screen">
     <div class="stage">
@@ -17,17 +19,19 @@ pub view Shopping() {
     </div>
     <aside class="panel">
       <hgroup>
-        <p class="eyebrow">"Floor {game.floor_number}"</p>
-        <h2>{game.shop.name}</h2>
+        <p class="eyebrow">
+          if game.venue is :numbered(number) { "Floor {number}" } else { "A made floor" }
+        </p>
+        <h2 dir="auto">{game.name}</h2>
       </hgroup>
       <WishList/>
       <dl class="tally">
         <div><dt class="eyebrow">"Moves"</dt><dd id="moves">"{game.moves}"</dd></div>
-        <div><dt class="eyebrow">"Par"</dt><dd id="par">"{game.shop.par}"</dd></div>
+        <div><dt class="eyebrow">"Par"</dt><dd id="par">"{game.venue.par()}"</dd></div>
       </dl>
       <div class="notes">
-        if game.floor_number == 1 { <p>{story}</p> }
-        <FloorLegend floor={game.trip.floor} hue={game.shop.hue}/>
+        if game.venue == :numbered(1) { <p>{story}</p> }
+        <FloorLegend floor={game.trip.floor} hue={game.hue}/>
       </div>
       <div class="steering"><Pad/><Tools/></div>
     </aside>
@@ -35,7 +39,7 @@ pub view Shopping() {
 }
 
 view Store() {
-  <Scene shop={game.shop} trip={game.trip} time={game.time}>
+  <Scene name={game.name} hue={game.hue} trip={game.trip} time={game.time}>
     if game.shows_differences { <Differences floor={game.trip.floor}/> }
     if game.hint is some(:go(direction, _)) {
       <HintArrow from={game.trip.now().twins.ava.at} direction={direction}/>
@@ -43,8 +47,11 @@ view Store() {
   </Scene>
 }
 
-live message: Text =
-  game.hint.map(advice_text) else announcement(game.outcome) else mismatch() else game.shop.tip
+live message: Text = game.hint.map(advice_text)
+  else announcement(game.outcome)
+  else mismatch()
+  else game.shop?.tip
+  else made_tip
 
 fn advice_text(advice: Advice) -> Text {
   match advice {
@@ -88,7 +95,7 @@ view Caption() {
 
 view WishList() {
   <ul class="wishes">
-    for i, gift in game.shop.gifts key i {
+    for i, gift in game.venue.gifts() key i {
       <li>
         <GiftPair gift={gift}/>
         if i == 0 { "One {gift.name} each" } else { "or one {gift.name} each" }

@@ -16,7 +16,7 @@ fn roundabout_purchase(edit dice: random.Rng, number: FloorNumber) -> Purchase {
   }
 
   for direction in shortest_route(trip) else panic("it's at a dead end") { trip.move(direction) }
-  Purchase.ending(number, trip) else panic("the route buys nothing")
+  Purchase.ending(:numbered(number), trip) else panic("the route buys nothing")
 }
 
 test "at the end of any tape, no near miss's number is covered" with test_tabs {
@@ -28,7 +28,8 @@ test "at the end of any tape, no near miss's number is covered" with test_tabs {
   tab.click("The birthday")
   for purchase in bag.purchases() {
     // These are the numbers, and the twins' two initials.
-    figures = tab.bounding_boxes(css(".recorded:nth-child({purchase.floor_number}) .overhead text"))
+    number = purchase.venue.number() else panic("it has no number")
+    figures = tab.bounding_boxes(css(".recorded:nth-child({number}) .overhead text"))
     expect figures.size == find_near_misses(purchase.trip).size + 2
     expect figures.all(figure => figures.count(other => other.overlaps(figure)) == 1)
   }

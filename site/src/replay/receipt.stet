@@ -1,6 +1,5 @@
 // The till's receipt, which gives the score.
 import ../rules/bag { Purchase }
-import ../rules/departments { department }
 import ../scene/gifts { GiftPair }
 
 pub view Receipt(purchase: Purchase) {
@@ -12,7 +11,7 @@ pub view Receipt(purchase: Purchase) {
     <dl>
       <div><dt>{purchase.gift.name}</dt><dd>"× 2"</dd></div>
       <div><dt>"Moves"</dt><dd>"{purchase.moves()}"</dd></div>
-      <div><dt>"Par"</dt><dd>"{department(purchase.floor_number).par}"</dd></div>
+      <div><dt>"Par"</dt><dd>"{purchase.venue.par()}"</dd></div>
     </dl>
     <p role="img" aria-label="{stars} of 3 stars">"{"★".repeat(stars)}{"☆".repeat(3 - stars)}"</p>
   </section>

@@ -45,7 +45,13 @@ pub view Replay(purchase: Purchase) {
     <div class="stage">
       <div class="monitor">
         <p>
-          <span class="recording">"Camera {game.floor_number} · {game.shop.name}"</span>
+          <span class="recording">
+            if game.venue is :numbered(number) {
+              "Camera {number} · {game.name}"
+            } else {
+              "Camera · {game.name}"
+            }
+          </span>
           <span id="tick">"Tick {@tick} of {@last_tick}"</span>
         </p>
         <Overhead
@@ -117,9 +123,9 @@ view Incidents(trip: Trip, misses: [NearMiss], tick: Int, on.wind: Int) {
 
 view Onward() {
   <div class="onward">
-    <button on.click={game.visit(game.floor_number)}>"Try again"</button>
-    if FloorNumber.of(game.floor_number + 1) is some(next) {
-      <button class="primary" autofocus on.click={game.visit(next)}>"Next floor"</button>
+    <button on.click={game.visit(game.venue)}>"Try again"</button>
+    if game.venue is :numbered(number) and FloorNumber.of(number + 1) is some(next) {
+      <button class="primary" autofocus on.click={game.visit(:numbered(next))}>"Next floor"</button>
     } else {
       <button class="primary" autofocus on.click={game.toggle_birthday()}>"Unwrap them"</button>
     }

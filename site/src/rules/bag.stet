@@ -1,29 +1,23 @@
 // What the twins have bought. Only routes are kept, and the rules work out the rest from those.
 import json { Json }
-import ./departments { FloorNumber, department, floor_plan }
+import ./departments { FloorNumber, floor_plan }
 import ./floor { Gift }
 import ./grid { Direction }
 import ./trip { Trip }
+import ./venue { Venue }
 
-pub type Purchase {
-  pub readonly floor_number: FloorNumber,
-  pub readonly gift: Gift,
-  pub readonly trip: Trip,
-}
+pub type Purchase { pub readonly venue: Venue, pub readonly gift: Gift, pub readonly trip: Trip }
   claim @trip.now().outcome == :bought(@gift)
   // Otherwise its route could be saved in place of one that works on this floor.
-  claim @trip.floor == floor_plan(@floor_number)
+  claim @trip.floor == @venue.floor()
 
-pub fn Purchase.ending(floor_number: FloorNumber, take trip: Trip) -> Purchase? {
-  claim (result is not none)
-    == (trip.now().outcome is :bought(_) and trip.floor == floor_plan(floor_number))
-  claim if result is some(purchase) {
-    purchase.floor_number == floor_number and purchase.trip == trip
-  }
+pub fn Purchase.ending(venue: Venue, take trip: Trip) -> Purchase? {
+  claim (result is not none) == (trip.now().outcome is :bought(_) and trip.floor == venue.floor())
+  claim if result is some(purchase) { purchase.venue == venue and purchase.trip == trip }
 
   :bought(gift) = trip.now().outcome else return none
-  if trip.floor != floor_plan(floor_number) { return none }
-  Purchase { floor_number, gift, trip }
+  if trip.floor != venue.floor() { return none }
+  Purchase { venue, gift, trip }
 }
 
 pub fn Purchase.moves(self) -> Int {
@@ -33,7 +27,7 @@ pub fn Purchase.moves(self) -> Int {
 }
 
 pub fn Purchase.stars(self) -> Int {
-  spec par = department(@floor_number).par
+  spec par = @venue.par()
   claim (result == 3) == (@moves() <= par)
   claim if par >= 0 {
     (result == 2) == (par < @moves() and 2 * @moves() <= 3 * par)
@@ -41,7 +35,7 @@ pub fn Purchase.stars(self) -> Int {
 
   claim 1 <= result <= 3
 
-  stars_for(@moves(), department(@floor_number).par)
+  stars_for(@moves(), @venue.par())
 }
 
 pub fn stars_for(moves: Int, par: Int) -> Int {
@@ -61,7 +55,7 @@ pub Bag is Json
 // A saved route that doesn't end in a purchase counts for nothing.
 pub fn Bag.best_on(self, floor_number: FloorNumber) -> Purchase? {
   saved = try @routes.first_where(other => other.floor_number == floor_number)
-  Purchase.ending(floor_number, Trip.along(floor_plan(floor_number), saved.route))
+  Purchase.ending(:numbered(floor_number), Trip.along(floor_plan(floor_number), saved.route))
 }
 
 // A tie goes to the spare, which is the newer copy after a crash.
@@ -81,7 +75,7 @@ fn best_in_either(bag: Bag, spare: Bag, number: FloorNumber) -> Purchase? {
 // Each floor's best purchase, in this bag or in a spare copy that may differ from it.
 pub fn Bag.purchases(self, spare: Bag = Bag {}) -> List<Purchase> {
   claim every purchase in result {
-    best_in_either(self, spare, purchase.floor_number) == purchase
+    purchase.venue is :numbered(number) and best_in_either(self, spare, number) == purchase
   }
 
   claim every number: FloorNumber {
@@ -89,7 +83,9 @@ pub fn Bag.purchases(self, spare: Bag = Bag {}) -> List<Purchase> {
   }
 
   claim every later in 1..result.size {
-    result[later - 1].floor_number < result[later].floor_number
+    result[later - 1].venue is :numbered(lower)
+      and result[later].venue is :numbered(higher)
+      and lower < higher
   }
 
   var found = List<Purchase>()
@@ -101,8 +97,9 @@ pub fn Bag.purchases(self, spare: Bag = Bag {}) -> List<Purchase> {
     }
 
     invariant every purchase in found {
-      purchase.floor_number < floor_number
-        and best_in_either(self, spare, purchase.floor_number) == purchase
+      purchase.venue is :numbered(number)
+        and number < floor_number
+        and best_in_either(self, spare, number) == purchase
     }
 
     if best_in_either(self, spare, floor_number) is some(purchase) { found.push(purchase) }
@@ -111,13 +108,20 @@ pub fn Bag.purchases(self, spare: Bag = Bag {}) -> List<Purchase> {
   found
 }
 
-// Keeps this purchase, unless a shorter route to one on its floor is known.
+// Keeps this purchase, unless a shorter route to one on its floor is known. A bag is only for the
+// twelve.
 pub fn Bag.keep(edit self, purchase: Purchase) {
-  spec rival = (old self).best_on(purchase.floor_number)
-  claim @best_on(purchase.floor_number)
-    == if rival is some(best) and best.moves() < purchase.moves() { best } else { purchase }
+  claim if purchase.venue is :numbered(number) {
+    @best_on(number)
+      == if (old self).best_on(number) is some(best) and best.moves() < purchase.moves() {
+        best
+      } else {
+        purchase
+      }
+  }
+
   claim every other: FloorNumber {
-    other == purchase.floor_number or @best_on(other) == (old self).best_on(other)
+    purchase.venue == :numbered(other) or @best_on(other) == (old self).best_on(other)
   }
 
   // No floor's best route is ever lost, or gets longer.
@@ -127,7 +131,7 @@ pub fn Bag.keep(edit self, purchase: Purchase) {
     }
   }
 
-  floor_number = purchase.floor_number
+  floor_number = purchase.venue.number() else return
   if @best_on(floor_number) is some(best) and best.moves() < purchase.moves() { return }
   @routes.retain(saved => saved.floor_number != floor_number)
   @routes.push(SavedRoute { floor_number, route: purchase.trip.route() })

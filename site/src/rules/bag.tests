@@ -1,5 +1,5 @@
 import ./advice { shortest_route }
-import ./departments { floor_plan }
+import ./departments { department, floor_plan }
 import ./sketches { sketch }
 
 // On the first three floors, the twins come in with a wall behind them. So a move down only turns
@@ -11,7 +11,7 @@ fn purchase_on(number: FloorNumber, wasted_moves: Int) -> Purchase {
   floor = floor_plan(number)
   best = shortest_route(Trip(floor)) else panic("floor {number} can't be won")
   route = List.filled(wasted_moves, Direction.down) + best
-  Purchase.ending(number, Trip.along(floor, route)) else panic("the route buys nothing")
+  Purchase.ending(:numbered(number), Trip.along(floor, route)) else panic("the route buys nothing")
 }
 
 type Trips = List<(LowFloor, Dawdling)> where it.size <= 8
@@ -23,14 +23,15 @@ test "a bag that's saved and read back has the fewest moves so far on each floor
     bag = json.decode<Bag>(json.encode(bag))
     moves = department(number).par + wasted_moves
     fewest[number] = min(fewest.get(number) else moves, moves)
-    expect bag.purchases().map(purchase => (Int(purchase.floor_number), purchase.moves()))
-      == fewest.map((kept, least) => (kept, least)).sorted()
+    expect bag.purchases().map(
+      purchase => (Int(purchase.venue.number() else panic("it has no number")), purchase.moves())
+    ) == fewest.map((kept, least) => (kept, least)).sorted()
   }
 }
 
 test "a trip on another floor can't be passed off as this one's" {
-  expect Purchase.ending(1, Trip.along(sketch(["1A..........1"]), [:left])) is none
-  expect Purchase.ending(1, purchase_on(2, 0).trip) is none
+  expect Purchase.ending(:numbered(1), Trip.along(sketch(["1A..........1"]), [:left])) is none
+  expect Purchase.ending(:numbered(1), purchase_on(2, 0).trip) is none
 }
 
 test "a saved route that buys nothing gives way to a longer one that does" {

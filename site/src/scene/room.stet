@@ -1,4 +1,5 @@
 // The walls round a department, which have no part in the rules.
+import unicode
 import ./layout { floor_depth, floor_width }
 
 pub view Room(name: Str, hue: Int) {
@@ -28,6 +29,14 @@ pub view Room(name: Str, hue: Int) {
       stroke="#dfb862"
       stroke-width="2"
     />
-    <text y="6" class="shop-sign">{name}</text>
+    // A made floor's name may have to be squeezed onto the sign.
+    <text
+      y="6"
+      class="shop-sign"
+      textLength={if unicode.display_width(name) > 14 { 208 }}
+      lengthAdjust="spacingAndGlyphs"
+    >
+      {name}
+    </text>
   </g>
 }

@@ -1,5 +1,4 @@
 // The picture of the store, at one moment of a trip.
-import ../rules/departments { Department }
 import ../rules/grid { rows }
 import ../rules/motion { Who }
 import ../rules/trip { Trip }
@@ -12,7 +11,7 @@ import ./room { Room }
 import ./shoppers { GiftMats, Shopper }
 
 // Its children are drawn on top.
-pub view Scene(shop: Department, trip: Trip, time: F64, children: view()) {
+pub view Scene(name: Str, hue: Int, trip: Trip, time: F64, children: view()) {
   live floor = trip.floor
   live frame = trip.frames[tick_at(trip, time.round())]
 
@@ -20,9 +19,9 @@ pub view Scene(shop: Department, trip: Trip, time: F64, children: view()) {
     class="scene"
     viewBox="-12 -84 {floor_width + 24} {floor_depth + 98}"
     role="img"
-    aria-label="The {shop.name} floor"
+    aria-label="The {name} floor"
   >
-    <Room name={shop.name} hue={shop.hue}/>
+    <Room name={name} hue={hue}/>
     <Ground floor={@floor}/>
     for who in Who.all {
       <Gaze floor={@floor} who={who} twin={@frame.twins.get(who)}/>
@@ -36,7 +35,7 @@ pub view Scene(shop: Department, trip: Trip, time: F64, children: view()) {
           <Shopper who={who} pose={pose} floor={@floor} frame={@frame}/>
         }
       }
-      <FixtureRow floor={@floor} y={y} hue={shop.hue}/>
+      <FixtureRow floor={@floor} y={y} hue={hue}/>
     }
     if @frame.outcome is :spotted(_) and time == time.round() { <SightLine twins={@frame.twins}/> }
     children()

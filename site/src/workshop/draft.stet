@@ -1,14 +1,18 @@
 // The Workshop's one draft, which the browser keeps, and what the player is painting it with.
-import extra/undo
 import json { Json }
 import storage
+import extra/undo
 import ../rules/design { Brush, Design, Name, name_from }
 import ../rules/grid { Cell }
 
 data SavedDraft { code: Text, name: Text }
 SavedDraft is Json
 
-live saved = storage.slot("draft", SavedDraft { code: Design.blank().code(), name: "" }, on.outside_change: forget_steps())
+live saved = storage.slot(
+  "draft",
+  SavedDraft { code: Design.blank().code(), name: "" },
+  on.outside_change: forget_steps(),
+)
 
 pub live design = Design.from_code(@saved.value.code) else Design.blank()
 pub live name = name_from(@saved.value.name)

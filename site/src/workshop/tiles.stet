@@ -26,7 +26,9 @@ pub view TilePicture(tile: Tile, entering: Who? = none) {
     match tile {
       :carpet => {}
       :counter => <g transform="translate(0 5)"><Counter hue={made_hue} variety={0}/></g>
-      :display => <g transform="scale(1 0.85) translate(0 18)"><Display hue={made_hue} variety={0}/></g>
+      :display => <g transform="scale(1 0.85) translate(0 18)">
+        <Display hue={made_hue} variety={0}/>
+      </g>
       :coats => <g transform="scale(1 0.85) translate(0 18)"><Coats/></g>
       :polish => <g transform="scale(1 1.143)"><Polish/></g>
       :walkway(direction) => <g transform="scale(1 1.143)"><Walkway direction={direction}/></g>

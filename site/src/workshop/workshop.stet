@@ -1,9 +1,10 @@
 // The screen on which a floor is built.
 import icons { Icon }
 import widgets/menus
+import ../game
 import ../rules/departments { department, floor_plan, top_floor }
 import ../rules/design { Brush, Design, all_tiles, name_from }
-import ../rules/verdict { Verdict, most_kinds, verdict_on }
+import ../rules/verdict { MadeFloor, Verdict, most_kinds, verdict_on }
 import ./board { Board }
 import ./draft
 import ./tiles { TilePicture, label_of }
@@ -37,6 +38,7 @@ pub view Workshop() {
         <StartFrom/>
       </div>
       <NameField/>
+      <Onward made={@verdict.made_floor()}/>
       <p id="board-help">
         "Click or drag to paint. Or choose a square with the arrow keys, and press or hold Space."
       </p>
@@ -79,6 +81,18 @@ view Brushes() {
       }
     </div>
   </fieldset>
+}
+
+view Onward(made: MadeFloor?) {
+  <div class="tools">
+    <button
+      class="primary"
+      disabled={made is none}
+      on.click={game.play(made else return, draft.name)}
+    >
+      <Icon name={icons.play}/>"Play"
+    </button>
+  </div>
 }
 
 view NameField() {

@@ -1,6 +1,6 @@
-import test_tabs { css, open_tab, role }
+import test_tabs { css, open_tab, role, wait }
 import ../building { count_of, open_workshop, paint, paint_tea_floor, square, start_from, tile_at }
-import ../playing { caption, go_to_floor, hurry, text_of }
+import ../playing { caption, go_to_floor, hurry, stars_on, text_of }
 
 with test_tabs
 
@@ -10,8 +10,9 @@ test "a mirrored teapot gives a blank a par, and one Undo takes both away" {
   expect count_of(tab, "carpet") == 104 and tile_at(tab, 4, 8) == "carpet, Ava's entrance"
   paint(tab, "teapot", 4, 5)
   expect tile_at(tab, 10, 5) == "teapot" and caption(tab).starts_with("Par is 3.")
+  expect tab.is_enabled("Play")
   tab.click("Undo")
-  expect count_of(tab, "carpet") == 104 and tab.is_disabled("Undo")
+  expect count_of(tab, "carpet") == 104 and tab.is_disabled("Undo") and tab.is_disabled("Play")
 }
 
 test "the tea floor needs its counter, and has room for two more kinds of gift" {
@@ -128,4 +129,21 @@ test "a quick drag paints every square on its way, as one stroke" {
   expect count_of(tab, "counter") == 7 and tile_at(tab, 5, 2) == "carpet, Ava's entrance"
   for _ in 0..2 { tab.click("Undo") }
   expect count_of(tab, "counter") == 0 and tab.is_disabled("Undo")
+}
+
+test "a made floor has hints, differences, Undo, Restart, stars and a replay" {
+  tab = open_workshop()
+  paint_tea_floor(tab)
+  paint(tab, "robot", 1, 1)
+  paint(tab, "kite", 2, 1)
+  tab.click("Play")
+  expect text_of(tab, ".panel h2, .wishes li, #par") == "Untitled|One teapot each|4"
+  hurry(tab, "UU")
+  for key in ["r", "z", "z", "h", "x"] { tab.press(key) }
+  expect caption(tab) == "Send Ava up. From here, it can be done in 3 moves."
+  expect tab.count(css(".difference")) == 8
+  hurry(tab, "DUUUU")
+  wait(3s)
+  expect text_of(tab, ".receipt dd, .receipt p") == "× 2|6|4|★★☆"
+  expect text_of(tab, ".recording") == "Camera · Untitled" and stars_on(tab, 1) == 0
 }
