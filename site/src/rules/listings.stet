@@ -1,0 +1,164 @@
+// The made floors that a player has. Every change is a listing that's joined to the one that was
+// there, so two copies, or a tab's unsaved changes, can be put together in any order.
+import json { Json }
+import ./bag { Purchase }
+import ./design { Design, Name }
+import ./floor { Floor }
+import ./grid { Direction }
+import ./trip { Trip }
+
+// It has no par, which only a verdict can give.
+pub type Listing {
+  pub readonly floor: Floor,
+  pub readonly added_at: Moment,
+  pub readonly name: Name,
+  named_at: Moment = Moment.epoch(),
+  pub readonly best: Trip? = none,
+  bought_at: Moment = Moment.epoch(),
+}
+  claim if @best is some(trip) { trip.floor == @floor and trip.now().outcome is :bought(_) }
+
+pub fn Listing.named(floor: Floor, name: Name, now: Moment) -> Listing {
+  Listing { floor, added_at: now, name, named_at: now }
+}
+
+// Playing a floor doesn't name it, so this name only counts if no other is known.
+pub fn Listing.played(floor: Floor, name: Name, now: Moment) -> Listing {
+  Listing { floor, added_at: now, name }
+}
+
+pub fn Listing.won(purchase: Purchase, name: Name, now: Moment) -> Listing {
+  claim result.floor == purchase.venue.floor() and result.best == purchase.trip
+
+  Listing { floor: purchase.trip.floor, added_at: now, name, best: purchase.trip, bought_at: now }
+}
+
+pub fn Listing.code(self) -> Text { Design.of(@floor).code() }
+
+fn Listing.beats(self, other: Listing) -> Bool {
+  mine = @best else return false
+  theirs = other.best else return true
+  mine.route().size < theirs.route().size
+    or (mine.route().size == theirs.route().size and @bought_at > other.bought_at)
+}
+
+fn Listing.joined(self, other: Listing) -> Listing {
+  require @floor == other.floor
+
+  namer = if other.named_at > @named_at { other } else { self }
+  winner = if other.beats(self) { other } else { self }
+  Listing {
+    floor: @floor,
+    added_at: min(@added_at, other.added_at),
+    name: namer.name,
+    named_at: namer.named_at,
+    best: winner.best,
+    bought_at: winner.bought_at,
+  }
+}
+
+// The times are in microseconds.
+data SavedListing {
+  code: Text,
+  added_at: Int,
+  name: Text,
+  named_at: Int,
+  route: List<Direction>,
+  bought_at: Int,
+}
+
+SavedListing is Json { is_saved = true }
+
+pub fn Listing.saved_text(self) -> Text {
+  json.encode(SavedListing {
+    code: @code(),
+    added_at: @added_at.micros(),
+    name: @name,
+    named_at: @named_at.micros(),
+    route: @best?.route() else [],
+    bought_at: @bought_at.micros(),
+  })
+}
+
+// This is none if the text is damaged, or isn't of the floor that has this code. As in a bag, a
+// route that doesn't end in a purchase counts for nothing.
+pub fn Listing.read(code: Str, text: Str) -> Listing? {
+  claim if result is some(listing) { Design.from_code(code) == Design.of(listing.floor) }
+
+  saved = try json.try_decode<SavedListing>(text)
+  if saved.code != code { return none }
+  floor = try Design.from_code(code)?.floor()
+  trip = Trip.along(floor, saved.route)
+  Listing {
+    floor,
+    added_at: try Moment.checked_from_micros(saved.added_at),
+    name: try Name.of(saved.name),
+    named_at: try Moment.checked_from_micros(saved.named_at),
+    best: if trip.now().outcome is :bought(_) { trip } else { none },
+    bought_at: try Moment.checked_from_micros(saved.bought_at),
+  }
+}
+
+pub type Listings { by_code: Map<Text, Listing> = Map() }
+  claim every code, listing in @by_code { listing.code() == code }
+
+pub fn Listings.new() -> Listings { Listings {} }
+
+pub fn Listings.is_empty(self) -> Bool { @by_code.is_empty() }
+
+pub fn Listings.get(self, code: Str) -> Listing? {
+  claim if result is some(listing) { listing.code() == code }
+
+  @by_code.get(code)
+}
+
+pub fn Listings.keep(edit self, news: Listing) {
+  claim every other: Text { other == news.code() or @get(other) == (old self).get(other) }
+  claim @get(news.code()) is some(now) and match (old self).get(news.code()) {
+    none => now == news
+    some(was) => now.name == (if news.named_at > was.named_at { news.name } else { was.name })
+      and (now.best == was.best or now.best == news.best)
+      and is_no_worse(now, was)
+      and is_no_worse(now, news)
+  }
+
+  code = news.code()
+  @by_code[code] = if @get(code) is some(was) { was.joined(news) } else { news }
+}
+
+// A best route is never lost, and never gets longer.
+spec fn is_no_worse(now: Listing, was: Listing) -> Bool {
+  if was.best is some(trip) {
+    now.best is some(best) and best.route().size <= trip.route().size
+  }
+}
+
+pub fn Listings.remove(edit self, code: Str) {
+  claim @get(code) is none
+  claim every other: Text { other == code or @get(other) == (old self).get(other) }
+
+  _ = @by_code.swap_remove(code)
+}
+
+pub fn Listings.joined(self, others: Listings) -> Listings {
+  var all = self
+  for _, listing in others.by_code { all.keep(listing) }
+  all
+}
+
+pub fn Listings.newest_first(self) -> List<Listing> {
+  claim is_permutation(result, @by_code.values())
+  claim every i in 1..result.size { result[i - 1].added_at >= result[i].added_at }
+
+  @by_code.values().sorted_by(listing => -listing.added_at.micros())
+}
+
+// A time for the next change that's later than any here, even if the clock has been put back.
+pub fn Listings.next_moment(self, now: Moment) -> Moment {
+  var moment = now
+  for _, it in @by_code {
+    moment = max(moment, max(it.added_at, max(it.named_at, it.bought_at)) + 1ms)
+  }
+
+  moment
+}

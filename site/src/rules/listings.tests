@@ -1,0 +1,47 @@
+import ./sketches { sketch }
+import ./verdict { verdict_on }
+
+const up: [Direction] = [:up]
+
+// A move down only turns the twins, and then one up buys the teapots.
+fn shop(x: Int) -> Floor {
+  sketch([".".repeat(x) + "=", "", "", "", "", "", "1...........1"])
+}
+
+fn won(x: Int, route: [Direction], second: Int) -> Listing {
+  made = verdict_on(Design.of(shop(x))).made_floor() else panic("it has no par")
+  purchase =
+    Purchase.ending(:made(made), Trip.along(made.floor, route)) else panic("it buys nothing")
+  Listing.won(purchase, "Stale", Moment.from_seconds(second))
+}
+
+test "changes give the same listing in any order, and it reads back from its text" {
+  var changes: List<Listing> = [
+    Listing.named(shop(0), "Tea", Moment.from_seconds(1)),
+    won(0, [:down, :up], 2),
+    Listing.named(shop(0), "More tea", Moment.from_seconds(3)),
+    won(0, [:left, :up], 4),
+    won(0, [:down, :down, :up], 5),
+  ]
+
+  var listings = Listings()
+  while not changes.is_empty() { listings.keep(changes.remove(each(0..changes.size))) }
+  [only] = listings.newest_first() else panic("there isn't just one")
+  expect only.name == "More tea" and only.best?.route() == [:left, :up]
+  expect only.added_at == Moment.from_seconds(1)
+  expect Listing.read(only.code(), only.saved_text()) == only
+}
+
+test "a saved text gives nothing under another floor's code, and no stars for a bad route" {
+  listing = won(0, up, 1)
+  expect Listing.read(won(1, up, 1).code(), listing.saved_text()) is none
+  back = Listing.read(listing.code(), listing.saved_text().replace(`"up"`, `"down"`))
+  expect back is some(damaged) and damaged.best is none
+}
+
+test "a floor that's added after the clock was put back is still the newest" {
+  var listings = Listings()
+  listings.keep(won(0, up, 100))
+  listings.keep(Listing.named(shop(1), "New", listings.next_moment(Moment.from_seconds(5))))
+  expect listings.newest_first().map(listing => Text(listing.name)) == ["New", "Stale"]
+}
