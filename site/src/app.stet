@@ -1,5 +1,6 @@
 import icons { Icon }
 import widgets/shortcuts
+import widgets/toasts
 import widgets/tooltips
 import ./birthday { Birthday }
 import ./controls
@@ -8,14 +9,16 @@ import ./game
 import ./help { Help }
 import ./progress
 import ./replay/replay { Replay }
+import ./saved_floors
 import ./saved_trips
+import ./shelf { Shelf }
 import ./shopping { Shopping }
 import ./sound
 import ./workshop/draft
 import ./workshop/workshop { Workshop }
 
 // Nothing else on the page writes to the browser's storage, where the best routes are.
-claim never uses Storage.set except [progress.record, saved_trips.save, sound.toggle, draft.save]
+claim never uses Storage.set except [progress.record, saved_trips.save, saved_floors.put, sound.toggle, draft.save]
 
 type Command = undo | restart | hint | differences
 
@@ -60,6 +63,12 @@ view Page() {
           on.click={game.open_workshop()}
         />
         <IconButton
+          label="The shelf"
+          icon={icons.library}
+          aria-current={game.screen == :shelf}
+          on.click={game.open_shelf()}
+        />
+        <IconButton
           label="The birthday"
           icon={icons.cake}
           aria-pressed={game.screen == :birthday}
@@ -82,10 +91,12 @@ view Page() {
       :replay(purchase) => <Replay purchase={purchase}/>
       :birthday => <Birthday/>
       :workshop => <Workshop/>
+      :shelf => <Shelf/>
     }
     if @shows_help {
       <Help on.close={@shows_help = false}><shortcuts.Sheet commands={@commands}/></Help>
     }
+    <toasts.ToastList/>
     <tooltips.Tooltips/>
   </main>
 }

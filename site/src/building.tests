@@ -1,6 +1,6 @@
 // Helpers for the tests of made floors. A square is its column and row, from 1, as in the ticket.
-import test_tabs { BrowserTab, css, role }
-import ./playing { open_muted_tab }
+import test_tabs { BrowserTab, css, in_row, role }
+import ./playing { open_muted_tab, text_of }
 
 pub fn open_workshop() -> BrowserTab {
   tab = open_muted_tab()
@@ -36,3 +36,35 @@ pub fn paint_tea_floor(tab: BrowserTab) {
   tab.click(square(10, 4))
   paint(tab, "counter", 4, 4)
 }
+
+// This is won by UUUU.
+pub fn play_tea_floor(tab: BrowserTab, name: Str = "Tea") {
+  tab.click("The Workshop")
+  start_from(tab, "Blank")
+  paint_tea_floor(tab)
+  tab.type("Name", name)
+  tab.click("Play")
+}
+
+// This is won by UUU.
+pub fn play_pair_floor(tab: BrowserTab) {
+  tab.click("The Workshop")
+  start_from(tab, "Blank")
+  paint(tab, "teapot", 4, 5)
+  tab.click(square(10, 5))
+  tab.type("Name", "Pair")
+  tab.click("Play")
+}
+
+// Opens the shelf, and gives each floor's name, par and stars.
+pub fn shelf_of(tab: BrowserTab) -> List<Text> {
+  tab.click(role(:button, "The shelf"))
+  tab.texts(css(".shelf .facts"))
+}
+
+pub fn on_shelf(tab: BrowserTab, name: Str, button: Str) {
+  tab.click(role(:button, "The shelf"))
+  tab.click(in_row(name, button))
+}
+
+pub fn name_and_moves(tab: BrowserTab) -> Text { text_of(tab, ".panel h2, #moves") }

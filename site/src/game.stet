@@ -10,11 +10,12 @@ import ./rules/outcome { Outcome }
 import ./rules/trip { Trip }
 import ./rules/venue { Venue }
 import ./rules/verdict { MadeFloor, made_hue }
+import ./saved_floors
 import ./saved_trips
 
 const ticks_a_second = 6.0
 
-pub type Screen = store | replay(Purchase) | birthday | workshop
+pub type Screen = store | replay(Purchase) | birthday | workshop | shelf
 
 pub var screen = Screen.store
 
@@ -22,7 +23,12 @@ pub var venue: Venue = saved_trips.floor_to_resume() else usual_floor()
 
 fn usual_floor() -> Venue { :numbered(progress.first_unfinished_floor() else 1) }
 
-var made_name: Name = ""
+// A made floor still needs a name if another tab takes it off the shelf.
+var name_on_arrival: Name = shelved_name(@venue) else ""
+
+live made_name = shelved_name(@venue) else @name_on_arrival
+
+fn shelved_name(place: Venue) -> Name? { saved_floors.find(try place.code())?.name }
 
 // Each floor has a trip of its own, which waits there while the player is elsewhere.
 var errands = Map.of([@venue], first => (first.key(), saved_trips.load(first)))
@@ -68,12 +74,13 @@ pub live outcome: Outcome = if @is_moving { :shopping } else { @trip.now().outco
 pub live is_trip_showing = match @screen {
   :store => true
   :replay(bought) => bought.trip == @trip
-  :birthday | :workshop => false
+  :birthday | :workshop | :shelf => false
 }
 
 fn show(place: Venue, next: Screen) {
   if not @errands.has(place.key()) { @errands[place.key()] = saved_trips.load(place) }
   @venue = place
+  @name_on_arrival = @made_name
   @screen = next
   @time = F64(@trip.last_tick())
   @advice = none
@@ -87,7 +94,7 @@ pub fn visit(place: Venue) {
 
 // Visits a floor from the Workshop or a link, either of which gives it a name.
 pub fn play(made: MadeFloor, given: Name) {
-  @made_name = or_untitled(given)
+  saved_floors.add(made.floor, or_untitled(given))
   visit(:made(made))
 }
 
@@ -97,6 +104,8 @@ pub fn toggle_birthday() {
 
 pub fn open_workshop() { @screen = :workshop }
 
+pub fn open_shelf() { @screen = :shelf }
+
 pub fn review(bought: Purchase) { show(bought.venue, :replay(bought)) }
 
 // A step that leaves the unfinished trip as it was mustn't save it over another tab's newer one.
@@ -105,7 +114,9 @@ fn change(step: fn(edit Errand)) {
   key = @venue.key()
   edit current = @errands.get(key) else panic("the floor was never shown")
   step(edit current)
-  if @errand.saved_text() != before { saved_trips.save(@errand) }
+  if @errand.saved_text() == before { return }
+  if @venue is :made(made) { saved_floors.keep_for_trip(made.floor, @made_name) }
+  saved_trips.save(@errand)
 }
 
 pub fn restart() {
@@ -116,7 +127,9 @@ pub fn restart() {
 
 pub fn steer(direction: Direction) {
   change(it => it.move(direction))
-  if @purchase is some(purchase) and @venue is :numbered(_) { progress.record(purchase) }
+  bought = @purchase else return
+  progress.record(bought)
+  if @venue is :made(_) { saved_floors.record(bought, @made_name) } else { saved_floors.save_waiting() }
 }
 
 pub fn undo() {

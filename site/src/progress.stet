@@ -23,6 +23,9 @@ pub live purchases = Bag {}.keeping(@known).purchases()
 
 // Each copy also gets any route that it had lost, or that couldn't be saved before.
 pub fn record(purchase: Purchase) {
+  // A made floor's purchase has no place in a bag, but it's a chance to save those that wait.
+  if purchase.venue is :made(_) and @unsaved.is_empty() { return }
+
   // A tab that was frozen may have missed another's save.
   @saved.read_again()
   @spare.read_again()

@@ -1,8 +1,11 @@
 // The unfinished trips, which the browser keeps. Each floor has a key of its own, so that saving or
 // damaging one touches no other. They aren't slots, since a tab reads them only as it opens.
 import ./rules/departments { FloorNumber }
+import ./rules/design { Design }
 import ./rules/errand { Errand }
 import ./rules/venue { Venue }
+import ./rules/verdict { verdict_on }
+import ./saved_floors
 
 const last_floor_key = "trip/last_floor"
 
@@ -19,8 +22,13 @@ pub fn load(venue: Venue) -> Errand { Errand.resumed(venue, @texts.get(key_for(v
 
 // The floor whose trip was changed last, if that trip is unfinished and has a move.
 pub fn floor_to_resume() -> Venue? {
-  venue = Venue.numbered(try FloorNumber.of(try Storage.get(:local, last_floor_key)?.to_int()))
+  venue = try venue_with(try Storage.get(:local, last_floor_key))
   if load(venue).trip.is_under_way() { venue } else { none }
+}
+
+fn venue_with(key: Str) -> Venue? {
+  code = key.strip_prefix("made/") else return :numbered(try FloorNumber.of(try key.to_int()))
+  :made(try verdict_on(Design.of(try saved_floors.find(code)?.floor)).made_floor())
 }
 
 pub fn save(errand: Errand) {

@@ -124,7 +124,9 @@ view Incidents(trip: Trip, misses: [NearMiss], tick: Int, on.wind: Int) {
 view Onward() {
   <div class="onward">
     <button on.click={game.visit(game.venue)}>"Try again"</button>
-    if game.venue is :numbered(number) and FloorNumber.of(number + 1) is some(next) {
+    if game.venue is :made(_) {
+      <button class="primary" autofocus on.click={game.open_shelf()}>"To the shelf"</button>
+    } else if game.venue is :numbered(number) and FloorNumber.of(number + 1) is some(next) {
       <button class="primary" autofocus on.click={game.visit(:numbered(next))}>"Next floor"</button>
     } else {
       <button class="primary" autofocus on.click={game.toggle_birthday()}>"Unwrap them"</button>

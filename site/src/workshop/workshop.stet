@@ -5,6 +5,7 @@ import ../game
 import ../rules/departments { department, floor_plan, top_floor }
 import ../rules/design { Brush, Design, all_tiles, name_from }
 import ../rules/verdict { MadeFloor, Verdict, most_kinds, verdict_on }
+import ../saved_floors
 import ./board { Board }
 import ./draft
 import ./tiles { TilePicture, label_of }
@@ -125,6 +126,11 @@ view StartFrom() {
       name = name_from(department(number).name)
       <menus.MenuItem on.click={draft.start_from(Design.of(floor_plan(number)), name)}>
         "Floor {number}: {name}"
+      </menus.MenuItem>
+    }
+    for listing in saved_floors.listings key listing.code() {
+      <menus.MenuItem on.click={draft.start_from(Design.of(listing.floor), listing.name)}>
+        "Shelf: {listing.name}"
       </menus.MenuItem>
     }
   </menus.Menu>

@@ -1,0 +1,93 @@
+// The made floors and their best routes, which the browser keeps. Each floor has a key of its own,
+// so that saving or damaging one touches no other. Like the twelve's routes, each is saved twice.
+import page { StorageArea }
+import storage
+import widgets/toasts
+import ./rules/bag { Purchase }
+import ./rules/design { Design, Name }
+import ./rules/floor { Floor }
+import ./rules/listings { Listing, Listings }
+
+const prefix = "shelf/"
+const areas: [StorageArea] = [:local, :unsent]
+
+var stored = read_all()
+
+// This tab's changes that both copies don't have yet.
+var unsaved = Listings()
+
+live other_tabs = storage.watch(prefix, on.outside_change: @stored = read_all())
+live known = @stored.joined(@unsaved)
+
+pub live listings = @known.newest_first()
+
+pub fn find(code: Str) -> Listing? { @known.get(code) }
+
+fn read_all() -> Listings {
+  var found = Listings()
+  for area in areas {
+    for key in Storage.keys(area) {
+      code = key.strip_prefix(prefix) else continue
+      found.keep(Listing.read(code, Storage.get(area, key) else continue) else continue)
+    }
+  }
+
+  found
+}
+
+pub fn add(floor: Floor, name: Name) {
+  // A tab that was frozen may have missed another's save.
+  @stored = read_all()
+  if find(Design.of(floor).code())?.name == name { return }
+  @unsaved.keep(Listing.named(floor, name, next_moment()))
+  save_waiting()
+}
+
+// A trip can't come back without its floor, which another tab may have removed.
+pub fn keep_for_trip(floor: Floor, name: Name) {
+  if @stored.get(Design.of(floor).code()) is not none { return }
+  @unsaved.keep(Listing.played(floor, name, next_moment()))
+  save_waiting()
+}
+
+pub fn record(purchase: Purchase, name: Name) {
+  @stored = read_all()
+  @unsaved.keep(Listing.won(purchase, name, next_moment()))
+  save_waiting()
+}
+
+fn next_moment() -> Moment { @known.next_moment(Clock.now()) }
+
+// Each copy also gets any floor or route that it had lost.
+pub fn save_waiting() {
+  if @unsaved.is_empty() { return }
+  for listing in read_all().joined(@unsaved).newest_first() {
+    if put(listing.code(), listing.saved_text()) { @unsaved.remove(listing.code()) }
+  }
+
+  @stored = read_all()
+}
+
+// This is true if both copies now have the text.
+pub fn put(code: Str, text: Str?) -> Bool {
+  // So it can't touch the trips, or the twelve's best routes.
+  claim before Storage.set(_, key, _) { key == "shelf/{code}" }
+
+  key = "{prefix}{code}"
+  var is_saved = true
+  for area in areas {
+    if Storage.get(area, key) != text and not Storage.set(area, key, text) { is_saved = false }
+  }
+
+  is_saved
+}
+
+// Each new floor, name or purchase that can't be saved brings the warning back.
+task warn {
+  run while not @unsaved.is_empty()
+  restart on @unsaved
+
+  while await toasts.show_with_button("Your shelf couldn't be saved on this device.", "Save again", kind: :error, duration: 0s) {
+    save_waiting()
+  }
+}
