@@ -1,4 +1,5 @@
 import icons { Icon }
+import widgets/dialog
 import widgets/shortcuts
 import widgets/toasts
 import widgets/tooltips
@@ -18,7 +19,10 @@ import ./workshop/draft
 import ./workshop/workshop { Workshop }
 
 // Nothing else on the page writes to the browser's storage, where the best routes are.
-claim never uses Storage.set except [progress.record, saved_trips.save, saved_floors.put, sound.toggle, draft.save]
+claim never uses Storage.set except [progress.record, saved_trips.save, saved_trips.forget, saved_floors.put, sound.toggle, draft.save]
+
+// A floor only leaves the shelf once the player has been asked.
+claim before saved_floors.remove(_) { dialog.confirm returned true }
 
 type Command = undo | restart | hint | differences
 
@@ -96,6 +100,7 @@ view Page() {
     if @shows_help {
       <Help on.close={@shows_help = false}><shortcuts.Sheet commands={@commands}/></Help>
     }
+    <dialog.ConfirmDialog/>
     <toasts.ToastList/>
     <tooltips.Tooltips/>
   </main>

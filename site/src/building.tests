@@ -67,4 +67,9 @@ pub fn on_shelf(tab: BrowserTab, name: Str, button: Str) {
   tab.click(in_row(name, button))
 }
 
+pub fn remove_floor(tab: BrowserTab, name: Str) {
+  on_shelf(tab, name, "Remove")
+  tab.click("Remove it")
+}
+
 pub fn name_and_moves(tab: BrowserTab) -> Text { text_of(tab, ".panel h2, #moves") }

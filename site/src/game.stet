@@ -3,7 +3,7 @@ import ./progress
 import ./rules/advice { Advice, advise }
 import ./rules/bag { Purchase }
 import ./rules/departments { department }
-import ./rules/design { Name, or_untitled }
+import ./rules/design { Design, Name, or_untitled }
 import ./rules/errand { Errand }
 import ./rules/grid { Direction }
 import ./rules/outcome { Outcome }
@@ -96,6 +96,15 @@ pub fn visit(place: Venue) {
 pub fn play(made: MadeFloor, given: Name) {
   saved_floors.add(made.floor, or_untitled(given))
   visit(:made(made))
+}
+
+// Takes a floor off the shelf, with its route and its trip.
+pub fn remove(made: MadeFloor) {
+  place = Venue.made(made)
+  if @venue == place { show(usual_floor(), :shelf) }
+  saved_floors.remove(Design.of(made.floor).code())
+  saved_trips.forget(place)
+  _ = @errands.swap_remove(place.key())
 }
 
 pub fn toggle_birthday() {

@@ -56,6 +56,12 @@ pub fn record(purchase: Purchase, name: Name) {
   save_waiting()
 }
 
+pub fn remove(code: Str) {
+  _ = put(code, none)
+  @unsaved.remove(code)
+  @stored = read_all()
+}
+
 fn next_moment() -> Moment { @known.next_moment(Clock.now()) }
 
 // Each copy also gets any floor or route that it had lost.
@@ -87,7 +93,12 @@ task warn {
   run while not @unsaved.is_empty()
   restart on @unsaved
 
-  while await toasts.show_with_button("Your shelf couldn't be saved on this device.", "Save again", kind: :error, duration: 0s) {
+  while await toasts.show_with_button(
+    "Your shelf couldn't be saved on this device.",
+    "Save again",
+    kind: :error,
+    duration: 0s,
+  ) {
     save_waiting()
   }
 }

@@ -39,6 +39,13 @@ pub fn save(errand: Errand) {
   put(last_floor_key, if errand.trip.is_under_way() { errand.venue.key() } else { none })
 }
 
+pub fn forget(venue: Venue) {
+  claim before Storage.set(_, key, _) { key.starts_with("trip/") }
+
+  put(key_for(venue), none)
+  _ = @texts.swap_remove(key_for(venue))
+}
+
 // If there's no room, the old text goes too, or a reload would bring back what's out of date.
 fn put(key: Str, text: Str?) {
   if not Storage.set(:local, key, text) { _ = Storage.set(:local, key, none) }

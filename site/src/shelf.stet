@@ -1,12 +1,13 @@
 // The screen that lists the made floors.
 import icons { Icon }
+import widgets/dialog
 import ./game
 import ./replay/overhead { Overhead }
 import ./rules/bag { Purchase }
 import ./rules/design { Design }
 import ./rules/listings { Listing }
 import ./rules/trip { Trip }
-import ./rules/verdict { verdict_on }
+import ./rules/verdict { MadeFloor, verdict_on }
 import ./saved_floors
 
 pub view Shelf() {
@@ -22,6 +23,21 @@ pub view Shelf() {
       for listing in saved_floors.listings key listing.code() { <Card listing={listing}/> }
     </ul>
   </section>
+}
+
+action ask_to_remove(made: MadeFloor, name: Text) {
+  skip if running
+
+  detail = "Its stars, its best route and any unfinished trip will be forgotten."
+  if await dialog.confirm(
+    "Remove “{name}”?",
+    detail: detail,
+    accept: "Remove it",
+    decline: "Keep it",
+    is_destructive: true,
+  ) {
+    game.remove(made)
+  }
 }
 
 view Card(listing: Listing) {
@@ -49,6 +65,9 @@ view Card(listing: Listing) {
       if purchase is some(best) {
         <button on.click={game.review(best)}><Icon name={icons.cctv}/>"Watch"</button>
       }
+      <button on.click={ask_to_remove(made, listing.name)}>
+        <Icon name={icons.trash_2}/>"Remove"
+      </button>
     </div>
   </li>
 }

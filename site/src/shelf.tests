@@ -1,7 +1,7 @@
 import test_tabs { css, open_tab, wait }
 import ./building {
-  name_and_moves, on_shelf, open_workshop, paint, play_pair_floor, play_tea_floor, shelf_of,
-  start_from,
+  name_and_moves, on_shelf, open_workshop, paint, play_pair_floor, play_tea_floor, remove_floor,
+  shelf_of, start_from,
 }
 import ./playing { caption, go_to_floor, hurry, open_muted_tab, play_on, stars_on, text_of }
 
@@ -82,4 +82,37 @@ test "a draft can start from a floor on the shelf, and leaves that floor alone" 
   expect caption(tab).starts_with("Par is 4.") and tab.value("Name") == "Tea"
   paint(tab, "carpet", 4, 4)
   expect shelf_of(tab) == ["Pair Par 3 ☆☆☆", "Tea Par 4 ☆☆☆"]
+}
+
+test "removing asks first, and forgets just that floor's route and trip" {
+  tab = open_muted_tab()
+  play_pair_floor(tab)
+  hurry(tab, "U")
+  play_tea_floor(tab)
+  hurry(tab, "UUUU")
+  on_shelf(tab, "Tea", "Play")
+  hurry(tab, "UU")
+  if each(true, false) {
+    tab.reload()
+  } else {
+    for key in ["r", "up"] { tab.press(key) }
+  }
+
+  on_shelf(tab, "Tea", "Remove")
+  tab.click("Keep it")
+  expect shelf_of(tab) == ["Tea Par 4 ★★★", "Pair Par 3 ☆☆☆"]
+  remove_floor(tab, "Tea")
+  if each(true, false) {
+    tab.reload()
+  } else {
+    for _ in 0..2 { tab.click("The birthday") }
+  }
+
+  expect name_and_moves(tab) == "Perfumery|0" and shelf_of(tab) == ["Pair Par 3 ☆☆☆"]
+  tab.click("The Workshop")
+  tab.click("Play")
+  expect name_and_moves(tab) == "Tea|0" and tab.is_disabled("Undo")
+  expect shelf_of(tab) == ["Tea Par 4 ☆☆☆", "Pair Par 3 ☆☆☆"]
+  on_shelf(tab, "Pair", "Play")
+  expect name_and_moves(tab) == "Pair|1"
 }
