@@ -8,6 +8,7 @@ import ./controls
 import ./elevator { Elevator }
 import ./game
 import ./help { Help }
+import ./links { BrowserCopier, Copier, LinkToCopy }
 import ./progress
 import ./replay/replay { Replay }
 import ./saved_floors
@@ -17,6 +18,8 @@ import ./shopping { Shopping }
 import ./sound
 import ./workshop/draft
 import ./workshop/workshop { Workshop }
+
+with Copier = BrowserCopier {}
 
 // Nothing else on the page writes to the browser's storage, where the best routes are.
 claim never uses Storage.set except [progress.record, saved_trips.save, saved_trips.forget, saved_floors.put, sound.toggle, draft.save]
@@ -100,6 +103,7 @@ view Page() {
     if @shows_help {
       <Help on.close={@shows_help = false}><shortcuts.Sheet commands={@commands}/></Help>
     }
+    <LinkToCopy/>
     <dialog.ConfirmDialog/>
     <toasts.ToastList/>
     <tooltips.Tooltips/>

@@ -2,8 +2,9 @@
 import icons { Icon }
 import widgets/menus
 import ../game
+import ../links
 import ../rules/departments { department, floor_plan, top_floor }
-import ../rules/design { Brush, Design, all_tiles, name_from }
+import ../rules/design { Brush, Design, all_tiles, name_from, or_untitled }
 import ../rules/verdict { MadeFloor, Verdict, most_kinds, verdict_on }
 import ../saved_floors
 import ./board { Board }
@@ -92,6 +93,9 @@ view Onward(made: MadeFloor?) {
       on.click={game.play(made else return, draft.name)}
     >
       <Icon name={icons.play}/>"Play"
+    </button>
+    <button disabled={made is none} on.click={links.share(made else return, or_untitled(draft.name))}>
+      <Icon name={icons.link}/>"Copy link"
     </button>
   </div>
 }

@@ -13,6 +13,7 @@ test "a mirrored teapot gives a blank a par, and one Undo takes both away" {
   expect tab.is_enabled("Play")
   tab.click("Undo")
   expect count_of(tab, "carpet") == 104 and tab.is_disabled("Undo") and tab.is_disabled("Play")
+  expect tab.is_disabled("Copy link")
 }
 
 test "the tea floor needs its counter, and has room for two more kinds of gift" {
