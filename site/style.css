@@ -29,7 +29,10 @@ button:enabled:hover { border-color: var(--brass); }
 button.primary, button[aria-pressed="true"], button.icon[aria-current="true"] { background: var(--brass); color: var(--ink); }
 button[role="menuitem"] { background: none; }
 button[role="menuitem"]:focus { background: #ffffff24; }
+button.danger { background: #a83238; }
 button svg { color: inherit; }
+
+dialog { background: #143a3f; color: var(--cream); overflow-wrap: anywhere; }
 
 /* A screen has a picture with a caption under it, and a panel beside them. */
 .screen { display: grid; grid-template-columns: minmax(0, 1fr) 18rem; gap: 1rem; }
@@ -58,4 +61,9 @@ button svg { color: inherit; }
 
 @media (prefers-reduced-motion: reduce) {
   * { animation: none !important; }
+}
+
+/* This keeps a message off the pad. */
+@media (orientation: landscape) and (min-width: 640px) and (max-height: 500px) {
+  .toasts { --toasts-inset: auto auto 0.5rem 0.5rem; }
 }

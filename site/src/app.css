@@ -27,3 +27,21 @@ h1 .otto { display: inline-block; margin-left: 0.15em; scale: -1 1; opacity: 0.7
   main { padding-inline: 0.5rem; }
   header { padding: 0.6rem 0 0.2rem; }
 }
+
+/* The title gives way, so that the header needs no more rows. */
+@media (min-width: 1021px) and (max-width: 1100px), (min-width: 1021px) and (max-height: 660px) {
+  h1 { font-size: 1.3rem; }
+}
+
+@media (max-width: 520px) {
+  h1 { flex: 1; font-size: min(4.4vw, 1.1rem); line-height: 1.1; }
+  h1 .otto { display: none; }
+  .extras { gap: 0.2rem; }
+}
+
+@media (orientation: landscape) and (min-width: 640px) and (max-height: 500px) {
+  main { padding-bottom: 0.4rem; }
+  header { flex-wrap: nowrap; height: 3rem; padding: 0; }
+  h1 { font-size: 1rem; line-height: 1.1; }
+  h1 .otto { display: none; }
+}

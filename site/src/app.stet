@@ -22,7 +22,14 @@ import ./workshop/workshop { Workshop }
 with Copier = BrowserCopier {}
 
 // Nothing else on the page writes to the browser's storage, where the best routes are.
-claim never uses Storage.set except [progress.record, saved_trips.save, saved_trips.forget, saved_floors.put, sound.toggle, draft.save]
+claim never uses Storage.set except [
+  progress.record,
+  saved_trips.save,
+  saved_trips.forget,
+  saved_floors.put,
+  sound.toggle,
+  draft.save,
+]
 
 // A floor only leaves the shelf once the player has been asked.
 claim before saved_floors.remove(_) { dialog.confirm returned true }
@@ -53,9 +60,16 @@ fn press(event: KeyEvent) {
   }
 }
 
+// A made floor may have been chosen from far down the shelf.
+task show_from_the_top {
+  restart on game.screen
+
+  if game.venue is :made(_) { Window.scroll_into_view("top") }
+}
+
 view Page() {
   <main class="dark" on.keydown={press(event)}>
-    <header>
+    <header id="top">
       <h1>
         "The Same Present "
         <span class="ava">"Twice"</span>

@@ -32,3 +32,9 @@ button[aria-current="true"] {
   button { width: 1.75rem; height: 1.75rem; font-size: 0.85rem; }
   .stars { font-size: 0.55rem; }
 }
+
+@media (orientation: landscape) and (min-width: 640px) and (max-height: 500px) {
+  nav { order: 0; width: auto; gap: 0.2rem; padding: 0.3rem 0.3rem 0.8rem; }
+  button { width: 1.75rem; height: 1.75rem; font-size: 0.85rem; }
+  .stars { font-size: 0.55rem; }
+}

@@ -7,8 +7,6 @@ b { color: var(--twin, var(--cream)); }
   display: grid;
   gap: 0.9rem;
   width: min(40rem, 94vw);
-  background: #143a3f;
-  color: var(--cream);
 }
 
 h2 { font-size: 1.8rem; outline: none; }

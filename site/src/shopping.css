@@ -35,3 +35,35 @@
 @media (max-width: 760px) {
   .steering { order: -1; }
 }
+
+/* On a phone that's on its side, the store fills the height, with all that steers it at its right. */
+@media (orientation: landscape) and (min-width: 640px) and (max-height: 500px) {
+  .screen {
+    grid-template: "store title tally" auto "store caption caption" minmax(0, 1fr) "store steering steering" auto "wishes steering steering" auto
+      / min((100dvh - 5.6rem) * 1.567, 100vw - 20rem) minmax(0, 1fr) auto;
+    gap: 0.3rem 0.5rem;
+    height: calc(100dvh - 3.4rem);
+  }
+
+  .stage, .panel { display: contents; }
+  .stage > :global(.swipes) { grid-area: store; align-self: center; }
+
+  .panel hgroup { grid-area: title; align-self: center; text-align: left; }
+  .panel hgroup p, .notes { display: none; }
+  .panel h2 { overflow: hidden; font-size: 1.2rem; text-overflow: ellipsis; white-space: pre; }
+
+  .tally { grid-area: tally; }
+  .tally div { display: flex; gap: 0.3rem; align-items: baseline; padding-inline: 0.4rem; }
+  .tally dd { font-size: 1.2rem; }
+
+  .caption { grid-area: caption; gap: 0.5rem; min-height: 0; padding: 0.3rem 0.6rem; }
+  .caption p { font-size: 0.9rem; }
+
+  .wishes { grid-area: wishes; display: flex; gap: 0.6rem; justify-content: center; padding: 0.15rem 0.3rem; font-size: 0.8rem; }
+  .wishes li { gap: 0.2rem; margin: 0; line-height: 1; }
+  .wishes :global(svg) { flex: none; width: 2.8rem; }
+
+  .steering { grid-area: steering; --key-height: 2.75rem; gap: 0.4rem; }
+  .tools { display: flex; gap: 0.25rem; }
+  .tools button { flex: auto; gap: 0.2rem; padding-inline: 0.2rem; font-size: 0.8rem; }
+}

@@ -46,6 +46,16 @@ legend { margin-bottom: 0.3rem; padding: 0; }
   .bench { padding: 0; }
   .caption { min-height: 3.8rem; padding-block: 0.3rem; }
   .panel { gap: 0.5rem; padding: 0.6rem; }
+  #board-help { font-size: 0.7rem; }
   .panel h2 { position: absolute; clip-path: inset(50%); }
   .tools > :global(button), .mirror, .name input { min-height: 2.75rem; }
+}
+
+@media (orientation: landscape) and (min-width: 640px) and (max-height: 500px) {
+  .screen { grid-template-columns: min((100dvh - 6.4rem) * 13 / 8, 100vw - 20rem) minmax(0, 1fr); gap: 0.5rem; }
+  .stage { position: sticky; top: 0.3rem; align-self: start; gap: 0.3rem; }
+  .bench { padding: 0; }
+  .caption { min-height: 2.7rem; padding: 0.1rem 0.6rem; }
+  .caption p { font-size: 0.9rem; }
+  .panel h2 { position: absolute; clip-path: inset(50%); }
 }
