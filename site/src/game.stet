@@ -138,7 +138,11 @@ pub fn steer(direction: Direction) {
   change(it => it.move(direction))
   bought = @purchase else return
   progress.record(bought)
-  if @venue is :made(_) { saved_floors.record(bought, @made_name) } else { saved_floors.save_waiting() }
+  if @venue is :made(_) {
+    saved_floors.record(bought, @made_name)
+  } else {
+    saved_floors.save_waiting()
+  }
 }
 
 pub fn undo() {

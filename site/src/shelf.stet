@@ -66,7 +66,9 @@ view Card(listing: Listing) {
       if purchase is some(best) {
         <button on.click={game.review(best)}><Icon name={icons.cctv}/>"Watch"</button>
       }
-      <button on.click={links.share(made, listing.name)}><Icon name={icons.link}/>"Copy link"</button>
+      <button on.click={links.share(made, listing.name)}>
+        <Icon name={icons.link}/>"Copy link"
+      </button>
       <button on.click={ask_to_remove(made, listing.name)}>
         <Icon name={icons.trash_2}/>"Remove"
       </button>

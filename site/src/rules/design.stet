@@ -24,7 +24,7 @@ pub fn Design.blank() -> Design {
 }
 
 pub fn Design.of(floor: Floor) -> Design {
-  claim result.floor() == floor
+  claim result.tiles == floor.tiles and result.entrance == floor.entrance
 
   Design { tiles: floor.tiles, entrance: floor.entrance }
 }
@@ -33,7 +33,7 @@ pub fn Design.of(floor: Floor) -> Design {
 pub fn Design.floor(self) -> Floor? {
   claim (result is none)
     == (@entrance.x == 6 or @tile(@entrance.mirrored()) is :counter | :display | :walkway(_))
-  claim if result is some(floor) { Design.of(floor) == self }
+  claim if result is some(floor) { floor.tiles == @tiles and floor.entrance == @entrance }
 
   Floor.of(@tiles, @entrance)
 }

@@ -2,7 +2,7 @@
 import json { Json }
 import ./grid { Direction }
 import ./trip { Trip, route_of }
-import ./venue { Venue }
+import ./venue { Venue, no_two_venues_are_saved_alike }
 
 pub type Errand {
   pub readonly venue: Venue,
@@ -121,6 +121,7 @@ pub fn Errand.resumed(venue: Venue, text: Text?) -> Errand {
 pub fn a_saved_trip_comes_back(errand: Errand, venue: Venue) -> Bool {
   claim result
 
+  proof no_two_venues_are_saved_alike(venue, errand.venue)
   back = Errand.resumed(venue, errand.saved_text())
   if venue == errand.venue and errand.trip.is_under_way() {
     back.trip == errand.trip

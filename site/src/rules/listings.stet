@@ -70,6 +70,13 @@ data SavedListing {
 SavedListing is Json { is_saved = true }
 
 pub fn Listing.saved_text(self) -> Text {
+  claim json.try_decode<SavedListing>(result) is some(saved)
+    and saved.code == @code()
+    and saved.name == @name
+    and saved.route == (if @best is some(trip) { trip.route() } else { [] })
+    and (saved.added_at, saved.named_at, saved.bought_at)
+      == (@added_at.micros(), @named_at.micros(), @bought_at.micros())
+
   json.encode(SavedListing {
     code: @code(),
     added_at: @added_at.micros(),
@@ -99,6 +106,13 @@ pub fn Listing.read(code: Str, text: Str) -> Listing? {
   }
 }
 
+// Its floor, name, place and best trip all come back as they were.
+pub fn a_saved_listing_reads_back(listing: Listing) -> Bool {
+  claim result
+
+  Listing.read(listing.code(), listing.saved_text()) == listing
+}
+
 pub type Listings { by_code: Map<Text, Listing> = Map() }
   claim every code, listing in @by_code { listing.code() == code }
 
@@ -118,6 +132,7 @@ pub fn Listings.keep(edit self, news: Listing) {
     none => now == news
     some(was) => now.name == (if news.named_at > was.named_at { news.name } else { was.name })
       and (now.best == was.best or now.best == news.best)
+      and now.added_at == min(was.added_at, news.added_at)
       and is_no_worse(now, was)
       and is_no_worse(now, news)
   }

@@ -12,7 +12,7 @@ pub const longest_ride = columns * rows * 4
 // How things stand after a tick, and the control that Ava was given for it.
 pub data Frame { control: Control = none, twins: Twins, outcome: Outcome = :shopping }
 
-fn Frame.next(self, floor: Floor, control: Control) -> Frame {
+pub fn Frame.next(self, floor: Floor, control: Control) -> Frame {
   claim result.control == control and result.twins == @twins.tick(floor, control)
   claim result.outcome == judge(floor, @twins, result.twins)
 
@@ -20,7 +20,7 @@ fn Frame.next(self, floor: Floor, control: Control) -> Frame {
   Frame { control, twins, outcome: judge(floor, @twins, twins) }
 }
 
-fn Frame.is_rolling_on(self) -> Bool { @outcome == :shopping and @twins.are_drifting() }
+pub fn Frame.is_rolling_on(self) -> Bool { @outcome == :shopping and @twins.are_drifting() }
 
 // Where a whole move would end, for a search that has no use for the ticks on the way.
 pub fn Frame.after_move(self, floor: Floor, direction: Direction) -> Frame {
@@ -180,7 +180,7 @@ spec fn ticks_of_move(floor: Floor, from: Frame, direction: Direction) -> [Frame
 }
 
 // The frames that follow this one with no control, until the trip ends or nobody is being carried.
-spec fn ride(floor: Floor, from: Frame, ticks_left: Int) -> [Frame] {
+pub spec fn ride(floor: Floor, from: Frame, ticks_left: Int) -> [Frame] {
   claim every frame in result { frame.control is none }
 
   if ticks_left <= 0 or from.outcome != :shopping or not from.twins.are_drifting() { return [] }

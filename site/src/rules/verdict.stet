@@ -3,7 +3,7 @@ import ./advice { buys, shortest_route }
 import ./design { Design }
 import ./floor { Floor, Gift }
 import ./grid { Cell, Direction }
-import ./rings { ring_squares }
+import ./rings { every_ride_ends, ring_squares }
 import ./trip { Trip }
 
 pub const most_kinds = 3
@@ -12,6 +12,7 @@ pub const most_kinds = 3
 pub const made_hue = 262
 
 pub type MadeFloor { pub readonly floor: Floor, pub readonly par: Int }
+  claim every_ride_ends(@floor)
   // It can be won in par, and in no fewer moves.
   claim any route: List<Direction> { buys(@floor, route) and route.size == @par }
   claim every route: List<Direction> {
@@ -28,6 +29,10 @@ pub type Verdict =
 
 // The kinds of gift that are on this many squares or more.
 fn kinds_on(floor: Floor, squares: Int) -> List<Gift> {
+  claim every gift: Gift {
+    result.has(gift) == (floor.tiles.count(tile => tile == :gift(gift)) >= squares)
+  }
+
   Gift.all.filter(gift => floor.tiles.count(tile => tile == :gift(gift)) >= squares)
 }
 

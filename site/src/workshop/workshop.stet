@@ -94,7 +94,10 @@ view Onward(made: MadeFloor?) {
     >
       <Icon name={icons.play}/>"Play"
     </button>
-    <button disabled={made is none} on.click={links.share(made else return, or_untitled(draft.name))}>
+    <button
+      disabled={made is none}
+      on.click={links.share(made else return, or_untitled(draft.name))}
+    >
       <Icon name={icons.link}/>"Copy link"
     </button>
   </div>
