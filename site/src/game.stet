@@ -41,8 +41,7 @@ pub live can_undo = @errand.can_undo()
 // How many ticks the picture has shown.
 pub var time = F64(@trip.last_tick())
 
-// Every purchase can be saved as this floor's, and the picture is never ahead of the
-// trip.
+// Every purchase can be saved as this floor's, and the picture is never ahead of the trip.
 tested claim @trip.floor == @venue.floor()
 tested claim 0.0 <= @time <= F64(@trip.last_tick())
 
@@ -119,11 +118,14 @@ pub fn review(bought: Purchase) { show(bought.venue, :replay(bought)) }
 
 // A step that leaves the unfinished trip as it was mustn't save it over another tab's newer one.
 fn change(step: fn(edit Errand)) {
-  before = @errand.saved_text()
+  (before, had_bought) = (@errand.saved_text(), @purchase is not none)
   key = @venue.key()
   edit current = @errands.get(key) else panic("the floor was never shown")
   step(edit current)
-  if @errand.saved_text() == before { return }
+
+  // A made floor can be won in one move, with no text before it or after.
+  has_just_bought = @purchase is not none and not had_bought
+  if @errand.saved_text() == before and not has_just_bought { return }
   if @venue is :made(made) { saved_floors.keep_for_trip(made.floor, @made_name) }
   saved_trips.save(@errand)
 }

@@ -116,3 +116,14 @@ test "removing asks first, and forgets just that floor's route and trip" {
   on_shelf(tab, "Pair", "Play")
   expect name_and_moves(tab) == "Pair|1"
 }
+
+test "a purchase in one move is the last change of a trip, like any other" {
+  tab = open_workshop()
+  paint(tab, "teapot", 4, 7)
+  play_on(tab, 3, "UU")
+  tab.click("The Workshop")
+  tab.click("Play")
+  hurry(tab, "U")
+  tab.reload()
+  expect name_and_moves(tab) == "Perfumery|0" and shelf_of(tab) == ["Untitled Par 1 ★★★"]
+}

@@ -148,3 +148,12 @@ test "a made floor has hints, differences, Undo, Restart, stars and a replay" {
   expect text_of(tab, ".receipt dd, .receipt p") == "× 2|6|4|★★☆"
   expect text_of(tab, ".recording") == "Camera · Untitled" and stars_on(tab, 1) == 0
 }
+
+test "a Z that's typed in the name or the menu undoes nothing" {
+  tab = open_workshop()
+  paint(tab, "coats", 1, 1)
+  tab.press_in("Name", "z")
+  tab.click("Start from")
+  tab.press("z")
+  expect count_of(tab, "coats") == 2
+}
