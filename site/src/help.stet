@@ -67,6 +67,9 @@ pub view Help(on.close, children: view()) {
       "Each twin sees the squares that are tinted in their color, and every move turns them both. "
       "If one sees the other, or they bump, you'll have to take the move back. Finish in par for three stars."
     </p>
+    <p>
+      "The hammer opens the Workshop, where you can build a floor and send it to a friend. The shelf beside it keeps those floors."
+    </p>
     <div class="reference">
       <Legend features={Feature.all} hue={330}/>
       children()

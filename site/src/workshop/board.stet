@@ -88,6 +88,7 @@ pub view Board(marked: [Cell]) {
     on.pointermove={follow(event)}
     on.pointerup={lift(event)}
     on.pointercancel={lift(event)}
+    on.contextmenu.prevent={}
     on.keydown={press(event)}
     on.keyup={if event.key is " " | "Enter" { draft.end_stroke() }}
     on.blur={if @pointer is none { draft.end_stroke() }}
