@@ -1,6 +1,6 @@
 # The Same Present Twice
 
-A puzzle game in a web page. Ava and Otto are twins, and each has slipped out to buy the other a birthday present. You steer Ava, and Otto mirrors her. On each of twelve floors, use counters, polish and moving walkways to knock them out of step, and get them onto matching gifts without either seeing the other. The security camera then replays the trip from overhead, and stops at every near miss.
+A puzzle game in a web page. Ava and Otto are twins, and each has slipped out to buy the other a birthday present. You steer Ava, and Otto mirrors her. On each of twelve floors, use counters, polish and moving walkways to knock them out of step, and get them onto matching gifts without either seeing the other. The security camera then replays the trip from overhead, and stops at every near miss. Players can build more floors, and send them to friends by link.
 
 It's written in Stet, and drawn in HTML and SVG. Stet's pages are experimental, and this one has only been tried in Chromium.
 
@@ -44,8 +44,8 @@ The Workshop, in the header, holds one draft. Choose a brush, and click, tap or 
 - **The verdict** is always the present draft's. It's the first of these that applies: the entrance is refused; there are more than three kinds of gift; no kind is on two squares; a ride would go round for ever, even out of reach; it can't be won; or its par. An endless ride's own squares are marked, and not those that only lead into it. "Play" and "Copy link" need a par.
 - **Every floor that can be played can be won, and its par is the fewest moves,** wherever it came from. No link or saved text holds a par.
 - **A made floor plays like the twelve.** Its wish list has the kinds that are on two squares or more, and its replay leads on to the shelf. The birthday counts only the twelve, and a copy of one of them is a floor of its own.
-- **The shelf** has every made floor that was played or opened by link, with the one that was added last at the top. Floors with the same squares and entrance are one floor, under the name that "Play" in the Workshop or a link last gave it. Removing one asks first, and forgets its route and trip. If another tab is still on that floor, its next move puts the floor back, without the old route.
-- **The rules above for best routes and unfinished trips cover made floors,** and two tabs don't lose each other's floors. A floor or a name that can't be saved stays in its tab, with a warning, just as a purchase does. A saved floor that's damaged is left out, and costs no other.
+- **The shelf** has every made floor that was played or opened by link, with the one that was added last at the top. Floors with the same squares and entrance are one floor, under the name that "Play" in the Workshop or a link last gave it. Removing one asks first, and forgets its route and trip. If another tab is still on that floor, the next change to its trip there puts the floor back, without the old route.
+- **The rules above for best routes and unfinished trips cover made floors,** and two tabs don't lose each other's floors. A floor or a name that can't be saved stays in its tab, with a warning, just as a purchase does. It's saved with that tab's next purchase or floor, or by "Save again". A saved floor that's damaged is left out, and costs no other.
 - **Stars, routes and trips belong only to the floor that they were played on.** Nothing that's done with one floor changes another's.
 - **A link gives back the very floor and name that were shared,** and holds no route. Opening it shows that floor, and leaves the draft alone. Once the player goes to another floor or screen, the link leaves the address. If the browser won't copy a link, it's shown to be copied by hand.
 - **A link that's cut short or unreadable, or whose floor would get no par,** brings a message, and adds nothing. Anything after a `#` in the address is taken for a link.
@@ -54,7 +54,10 @@ The Workshop, in the header, holds one draft. Choose a brush, and click, tap or 
 
 - Two tabs that buy within milliseconds of each other may lose one purchase.
 - The best routes are saved twice. If neither copy can be read, the page shows no progress and no message, and the next purchase sets the unreadable text aside under another key.
-- Unfinished trips may not outlast a crash of the browser.
+- Unfinished trips and the draft may not outlast a crash of the browser, and a floor that was removed just before one may come back.
+- Each made floor is saved twice too, with its route. If neither copy can be read, it's left out with no message, and playing it again saves over them.
+- The shelf works out every par as it opens, which takes about a second and a half for 200 floors.
+- On a phone that's on its side, the store leaves out its legend and the story. Both are in the help.
 
 ## What's proved
 
@@ -68,8 +71,13 @@ These are claims in site/src/rules and replay/tape.stet. They hold for any floor
 - **Near misses.** A trip's list has every tick on which just one thing saved them, and no other. Each entry is a whole run, so an unbroken stretch behind something tall is exactly one. It has its nearest tick, and the one name that's right for that tick. They're in order, and don't overlap. The square that's chosen for the outline is on the line, and of the kind named. The tape never runs past a tick that it's told to hold at.
 - **Hints.** The search's route buys the presents, no route is shorter, and it comes back with none only if there's none. So a hint's move begins a shortest route, and its count is right. "There's no way to the presents from here" is true, and the number of moves to undo is the fewest that opens a way.
 - **Undo** takes back exactly one move, and leaves the trip as it was before that move. With no moves, it brings back the very trip that the floor's last Restart threw away, once. That trip is always unfinished and of that floor. Moves, undoing them and a Restart with no moves leave it waiting, and a purchase forgets it.
-- **Saving.** Keeping a purchase makes it its floor's best unless a shorter one is known, and changes no other floor's. Where two saved copies differ, each floor gets the shorter route. The routes read back unchanged from their saved text, and each gives back the very trip that was played. Stars follow from moves and par as described above.
-- **Unfinished trips.** A trip's saved text gives back that very trip on its own floor, and nothing on another. A trip with no moves, or one that ended in a purchase, has no such text. Any text at all gives either the whole unfinished trip that it spells out for that floor, or no moves. Saving a trip writes only to keys that begin with `trip/`, and the best routes' don't.
+- **Saving.** Keeping a purchase on one of the twelve makes it its floor's best unless a shorter one is known, and changes no other floor's. Where two saved copies differ, each floor gets the shorter route. The routes read back unchanged from their saved text, and each gives back the very trip that was played. Stars follow from moves and par as described above.
+- **Unfinished trips.** A trip's saved text gives back that very trip on its own floor, and nothing on another. A trip with no moves, or one that ended in a purchase, has no such text. Any text at all gives either the whole unfinished trip that it spells out for that floor, or no moves. Saving or forgetting a trip writes only to keys that begin with `trip/`, and the best routes' don't.
+- **Brushes.** Painting a square changes just that square and, with Mirror, its mirror image, as described above. The entrance is always carpet.
+- **The verdict** is the first of the six that applies. A made floor can only come from one, and then it can be won in par and no fewer moves, and no move on it is cut short by the 416 ticks. Its wish list has just the kinds that are on two squares or more. Which squares are marked is only tested.
+- **Links.** The text after the `#` reads back as the very design and name that were put in it.
+- **Made floors' routes and trips.** A trip or a purchase is always of the floor that it's held under. No two floors share a trip's key, not even one of the twelve and its copy. A listing reads back from its saved text unchanged, and never as another floor's. Keeping or removing a listing changes no other. Keeping one never loses or lengthens its best route, and gives it the later name. The list is in order of when they were added. Saving a made floor writes only to that floor's own key.
+- **Removing.** The page only takes a floor off the shelf after a question that was answered yes.
 
 ## What's only tested
 
@@ -81,11 +89,16 @@ These are claims in site/src/rules and replay/tape.stet. They hold for any floor
 - That the page's trip and its tape are of the floor that it names, and that the picture is never ahead of the trip. The page's tests check those after every event.
 - That an unfinished trip changes only by a move, Undo or Restart in its own store, wherever else the player goes.
 - That the page saves a trip just when it changes, reads the trips only as it opens, and opens on the right floor. Two tabs that play and reload at random are compared with a plain model.
-- That the browser keeps the routes, through a reload, in two tabs, and after storage has been full, which includes joining a tab's unsaved purchases to the saved ones. Each purchase saves them all twice, and one copy is of the kind that outlasts a crash, so after that, losing or damaging just one costs nothing. No test kills a browser, which was only tried by hand. The compiler checks that only saving a purchase, saving a trip and the sound button write to its storage.
+- That the browser keeps the routes, through a reload, in two tabs, and after storage has been full, which includes joining a tab's unsaved purchases to the saved ones. Each purchase saves them all twice, and one copy is of the kind that outlasts a crash, so after that, losing or damaging just one costs nothing. No test kills a browser, which was only tried by hand. The compiler checks that only saving a purchase, a trip, a made floor or the draft, forgetting a trip, and the sound button write to its storage.
+- That the verdict and its marked squares are the plain model's on random floors, and that a ride which ends by itself takes no more than 416 ticks. The slowest verdict that was found took 70 ms, timed by hand.
+- That a link which is cut short or has a character changed is refused, which rests on a checksum, and that the first version's links still open.
+- The Workshop: strokes by mouse, finger and keys, Undo, names, and the draft through a reload and in two tabs.
+- That the browser keeps made floors through a reload, in two tabs, after damage to either copy and when storage is full; that the newer of two equal routes is kept; that removing one forgets its route and trip; and when a link is opened and leaves the address.
+- That the Workshop and shelf fit 390 by 800, and the store 844 by 390.
 - Which notes are chosen. No test hears them.
 
 ## The code
 
-In site/src, rules/ has the game and its floor plans, with no vars or views, and rules/proofs/ has the search's lemmas. scene/ draws the store, and replay/ the overhead view. game.stet and progress.stet hold the state, saved_trips.stet keeps the unfinished trips, and app.stet joins the screens.
+In site/src, rules/ has the game and its floor plans, with no vars or views, and rules/proofs/ has the search's lemmas. scene/ draws the store, replay/ the overhead view, and workshop/ has the draft and its screen. game.stet and progress.stet hold the state, saved_trips.stet keeps the unfinished trips, saved_floors.stet keeps the shelf, links.stet copies and opens links, and app.stet joins the screens.
 
-The page uses Stet's look, icons, dialog, tooltips and shortcuts. Steering has its own key handler, since it has to tell a held key from a fresh press. The floor buttons aren't widgets/tabs, whose arrow keys would take over from steering. The near misses are a short list of buttons in a fixed order, so they don't use extra/data_table.
+The page uses Stet's look, icons, dialog, menus, toasts, tooltips, shortcuts and extra/undo. Steering has its own key handler, since it has to tell a held key from a fresh press. The floor buttons aren't widgets/tabs, whose arrow keys would take over from steering. The near misses are a short list of buttons in a fixed order, so they don't use extra/data_table. Nor does the shelf, whose cards have pictures and one order, or the Workshop's plan, which is painted and has no rows of data for that part's grid. The shelf isn't in `storage.records`, which loads too late to choose the opening floor.
