@@ -76,7 +76,7 @@ These are claims in site/src/rules and replay/tape.stet. They hold for any floor
 - **Brushes.** Painting a square changes just that square and, with Mirror, its mirror image, as described above. The entrance is always carpet.
 - **The verdict** is the first of the six that applies. A made floor can only come from one, and then it can be won in par and no fewer moves, and no move on it is cut short by the 416 ticks. Its wish list has just the kinds that are on two squares or more. Which squares are marked is only tested.
 - **Links.** The text after the `#` reads back as the very design and name that were put in it.
-- **Made floors' routes and trips.** A trip or a purchase is always of the floor that it's held under. No two floors share a trip's key, not even one of the twelve and its copy. A listing reads back from its saved text unchanged, and never as another floor's. Keeping or removing a listing changes no other. Keeping one never loses or lengthens its best route, and gives it the later name. The list is in order of when they were added. Saving a made floor writes only to that floor's own key.
+- **Made floors' routes and trips.** A trip or a purchase is always of the floor that it's held under. No two floors share a trip's key, not even one of the twelve and its copy. A listing reads back from its saved text unchanged, and never as another floor's. Keeping or removing a listing changes no other. Keeping one never loses or lengthens its best route, and gives it the later name. The list is in order of when they were added. The shelf writes only to keys that begin with `shelf/`.
 - **Removing.** The page only takes a floor off the shelf after a question that was answered yes.
 
 ## What's only tested

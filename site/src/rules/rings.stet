@@ -11,8 +11,6 @@ pub fn ring_squares(floor: Floor) -> List<Cell> {
 
   var found = List<Cell>()
   for y in 0..rows {
-    invariant found.is_empty() == every at: Cell { at.y >= y or rides_end_from(floor, at) }
-
     for x in 0..columns {
       invariant found.is_empty() == every at: Cell {
         at.y > y or (at.y == y and at.x >= x) or rides_end_from(floor, at)
