@@ -67,7 +67,7 @@ task leave_link {
 pub view LinkToCopy() {
   link = @uncopied else return
 
-  <dialog.Dialog aria-label="Copy the link" on.close={@uncopied = none}>
+  <dialog.Dialog class="by-hand" aria-label="Copy the link" on.close={@uncopied = none}>
     <h2>"Copy the link"</h2>
     <p>"This browser wouldn't copy it for you. Please copy it by hand."</p>
     <textarea
