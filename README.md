@@ -37,24 +37,27 @@ Par is the fewest moves that a floor can take, and earns three stars. Up to half
 The Workshop, in the header, holds one draft. Choose a brush, and click, tap or drag on the plan. On the keyboard, the arrows choose a square, Space or Enter paints it, and holding either while moving is a drag. Z undoes there too.
 
 - **The draft outlasts a reload,** and all tabs share it. It starts as carpet, with floor 1's entrance. "Start from" replaces it, name and all, with a blank or a copy of any of the twelve or of a floor on the shelf.
+- **The draft remembers its card** on the shelf: the one that it was last played as, or that "Start from" copied, whichever came later. Starting from a blank or one of the twelve leaves it with none, and undoing a "Start from" brings back the card that it had, even if that's been updated since. The card is part of the draft, so it outlasts a reload, and tabs share it. If it's removed and the same floor is added again, that's the draft's card.
 - **The entrance brush** moves the entrance, and makes its new square carpet. It changes no other square, even with Mirror on or in a drag. Other brushes skip the entrance.
 - **Mirror** also paints the mirror square, with left and right walkways swapped. On the middle column, the brush paints just what it shows.
-- **Undo in the Workshop** takes back one stroke or "Start from", and never a move. One that changed nothing doesn't count. Undoing a stroke leaves the name alone. The steps are forgotten at a reload, and when another tab changes the draft.
+- **Undo in the Workshop** takes back one stroke or "Start from", and never a move. One that changed nothing doesn't count. Undoing a stroke leaves the name alone. The steps are forgotten at a reload, and when another tab changes the draft or its card.
 - **A name** is any text of up to 24 characters, counted as a reader would, so an emoji is one. A blank one is "Untitled".
-- **The verdict** is always the present draft's. It's the first of these that applies: the entrance is refused; there are more than three kinds of gift; no kind is on two squares; a ride would go round for ever, even out of reach; it can't be won; or its par. An endless ride's own squares are marked, and not those that only lead into it. "Play" and "Copy link" need a par.
+- **The verdict** is always the present draft's. It's the first of these that applies: the entrance is refused; there are more than three kinds of gift; no kind is on two squares; a ride would go round for ever, even out of reach; it can't be won; or its par. An endless ride's own squares are marked, and not those that only lead into it. "Play", "Update and play" and "Copy link" need a par.
 - **Every floor that can be played can be won, and its par is the fewest moves,** wherever it came from. No link or saved text holds a par.
 - **A made floor plays like the twelve.** Its wish list has the kinds that are on two squares or more, and its replay leads on to the shelf. The birthday counts only the twelve, and a copy of one of them is a floor of its own.
-- **The shelf** has every made floor that was played or opened by link, with the one that was added last at the top. Floors with the same squares and entrance are one floor, under the name that "Play" in the Workshop or a link last gave it. Removing one asks first, and forgets its route and trip. If another tab is still on that floor, the next change to its trip there puts the floor back, without the old route.
-- **The rules above for best routes and unfinished trips cover made floors,** and two tabs don't lose each other's floors. A floor or a name that can't be saved stays in its tab, with a warning, just as a purchase does. It's saved with that tab's next purchase or floor, or by "Save again". A saved floor that's damaged is left out, and costs no other.
+- **The shelf** has every made floor that was played or opened by link, with the one that was added last at the top. Floors with the same squares and entrance are one floor, under the name that the Workshop or a link last gave it. Removing one asks first, and forgets its route and trip. If another tab is still on that floor, the next change to its trip there puts the floor back, without the old route.
+- **"Update and play"** is offered, with the card's name, when the draft's card is on the shelf and its squares or entrance differ from the draft's. It puts the draft's very squares, entrance and name on that card, and opens the floor. The card keeps its place, shows the new floor's par, and is still the draft's card. If another card already has that floor, the two become one, in the updated card's place. "Play" keeps a variation beside the original, and painting, Undo and "Copy link" change no card.
+- **An update loses no route or trip, so it doesn't ask first.** The card shows its new floor's own stars. The old floor's best route and trip are kept out of sight, and come back if that floor does, by a link, "Play" or another update. Until then the page doesn't open on it. If another tab is still on the old floor, the next change to its trip there puts it back as a new card.
+- **The rules above for best routes and unfinished trips cover made floors,** and two tabs don't lose each other's floors. A floor, a name or an update that can't be saved stays in its tab, with a warning, just as a purchase does. It's saved with that tab's next purchase or floor, or by "Save again". A saved floor that's damaged is left out, and costs no other.
 - **Stars, routes and trips belong only to the floor that they were played on.** Nothing that's done with one floor changes another's.
-- **A link gives back the very floor and name that were shared,** and holds no route. Opening it shows that floor, and leaves the draft alone. Once the player goes to another floor or screen, the link leaves the address. If the browser won't copy a link, it's shown to be copied by hand.
+- **A link gives back the very floor and name that were shared,** even if its card has since been updated, and holds no route. Opening it shows that floor, and leaves the draft alone. Once the player goes to another floor or screen, the link leaves the address. If the browser won't copy a link, it's shown to be copied by hand.
 - **A link that's cut short or unreadable, or whose floor would get no par,** brings a message, and adds nothing. Anything after a `#` in the address is taken for a link.
 
 ## Limits
 
 - Two tabs that buy within milliseconds of each other may lose one purchase.
 - The best routes are saved twice. If neither copy can be read, the page shows no progress and no message, and the next purchase sets the unreadable text aside under another key.
-- Unfinished trips and the draft may not outlast a crash of the browser, and a floor that was removed just before one may come back.
+- Unfinished trips and the draft may not outlast a crash of the browser, and a floor that was removed or replaced just before one may come back.
 - Each made floor is saved twice too, with its route. If neither copy can be read, it's left out with no message, and playing it again saves over them.
 - The shelf works out every par as it opens, which takes about a second and a half for 200 floors.
 - On a phone that's on its side, the store leaves out its legend and the story. Both are in the help.
