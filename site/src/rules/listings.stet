@@ -10,11 +10,16 @@ import ./trip { Trip }
 // It has no par, which only a verdict can give.
 pub type Listing {
   pub readonly floor: Floor,
+  // This is its card's place on the shelf, which an update passes on to the new floor.
   pub readonly added_at: Moment,
   pub readonly name: Name,
   named_at: Moment = Moment.epoch(),
   pub readonly best: Trip? = none,
   bought_at: Moment = Moment.epoch(),
+  // An update has given its card to another floor. It's off the shelf, but keeps its route.
+  pub readonly is_replaced: Bool = false,
+  // When it last got or lost a card because of an update.
+  moved_at: Moment = Moment.epoch(),
 }
   claim if @best is some(trip) { trip.floor == @floor and trip.now().outcome is :bought(_) }
 
@@ -33,6 +38,12 @@ pub fn Listing.won(purchase: Purchase, name: Name, now: Moment) -> Listing {
   Listing { floor: purchase.trip.floor, added_at: now, name, best: purchase.trip, bought_at: now }
 }
 
+// The two changes that put another floor and name on a card.
+pub fn Listing.update(self, floor: Floor, name: Name, now: Moment) -> List<Listing> {
+  updated = Listing { floor, added_at: @added_at, name, named_at: now, moved_at: now }
+  [updated, Listing { ..self, is_replaced: true, moved_at: now }]
+}
+
 pub fn Listing.code(self) -> Text { Design.of(@floor).code() }
 
 fn Listing.beats(self, other: Listing) -> Bool {
@@ -42,18 +53,28 @@ fn Listing.beats(self, other: Listing) -> Bool {
     or (mine.route().size == theirs.route().size and @bought_at > other.bought_at)
 }
 
+// The later move counts. Of two that tie, it's one that has a card, and then the older card.
+fn Listing.is_placed_after(self, other: Listing) -> Bool {
+  if @moved_at != other.moved_at { return @moved_at > other.moved_at }
+  if @is_replaced != other.is_replaced { return other.is_replaced }
+  @added_at < other.added_at
+}
+
 fn Listing.joined(self, other: Listing) -> Listing {
   require @floor == other.floor
 
   namer = if other.named_at > @named_at { other } else { self }
   winner = if other.beats(self) { other } else { self }
+  placer = if other.is_placed_after(self) { other } else { self }
   Listing {
     floor: @floor,
-    added_at: min(@added_at, other.added_at),
+    added_at: placer.added_at,
     name: namer.name,
     named_at: namer.named_at,
     best: winner.best,
     bought_at: winner.bought_at,
+    is_replaced: placer.is_replaced,
+    moved_at: placer.moved_at,
   }
 }
 
@@ -65,6 +86,8 @@ data SavedListing {
   named_at: Int,
   route: List<Direction>,
   bought_at: Int,
+  is_replaced: Bool = false,
+  moved_at: Int = 0,
 }
 
 SavedListing is Json { is_saved = true }
@@ -76,6 +99,7 @@ pub fn Listing.saved_text(self) -> Text {
     and saved.route == (if @best is some(trip) { trip.route() } else { [] })
     and (saved.added_at, saved.named_at, saved.bought_at)
       == (@added_at.micros(), @named_at.micros(), @bought_at.micros())
+    and (saved.is_replaced, saved.moved_at) == (@is_replaced, @moved_at.micros())
 
   json.encode(SavedListing {
     code: @code(),
@@ -84,7 +108,16 @@ pub fn Listing.saved_text(self) -> Text {
     named_at: @named_at.micros(),
     route: @best?.route() else [],
     bought_at: @bought_at.micros(),
+    is_replaced: @is_replaced,
+    moved_at: @moved_at.micros(),
   })
+}
+
+// Otherwise every update would leave a floor behind in storage.
+pub fn Listing.text_to_keep(self) -> Text? {
+  claim if result is none { @is_replaced and @best is none } else { result == @saved_text() }
+
+  if @is_replaced and @best is none { none } else { @saved_text() }
 }
 
 // This is none if the text is damaged, or isn't of the floor that has this code. As in a bag, a
@@ -103,6 +136,8 @@ pub fn Listing.read(code: Str, text: Str) -> Listing? {
     named_at: try Moment.checked_from_micros(saved.named_at),
     best: if trip.now().outcome is :bought(_) { trip } else { none },
     bought_at: try Moment.checked_from_micros(saved.bought_at),
+    is_replaced: saved.is_replaced,
+    moved_at: try Moment.checked_from_micros(saved.moved_at),
   }
 }
 
@@ -126,13 +161,25 @@ pub fn Listings.get(self, code: Str) -> Listing? {
   @by_code.get(code)
 }
 
+// This is none unless the floor is on the shelf.
+pub fn Listings.card(self, code: Str) -> Listing? {
+  listing = try @get(code)
+  if listing.is_replaced { none } else { listing }
+}
+
 pub fn Listings.keep(edit self, news: Listing) {
   claim every other: Text { other == news.code() or @get(other) == (old self).get(other) }
   claim @get(news.code()) is some(now) and match (old self).get(news.code()) {
     none => now == news
     some(was) => now.name == (if news.named_at > was.named_at { news.name } else { was.name })
       and (now.best == was.best or now.best == news.best)
-      and now.added_at == min(was.added_at, news.added_at)
+      and if was.moved_at != news.moved_at {
+        is_placed_as(now, if news.moved_at > was.moved_at { news } else { was })
+      } else if was.is_replaced != news.is_replaced {
+        is_placed_as(now, if was.is_replaced { news } else { was })
+      } else {
+        now.added_at == min(was.added_at, news.added_at) and now.is_replaced == was.is_replaced
+      }
       and is_no_worse(now, was)
       and is_no_worse(now, news)
   }
@@ -141,11 +188,21 @@ pub fn Listings.keep(edit self, news: Listing) {
   @by_code[code] = if @get(code) is some(was) { was.joined(news) } else { news }
 }
 
+spec fn is_placed_as(now: Listing, other: Listing) -> Bool {
+  now.added_at == other.added_at and now.is_replaced == other.is_replaced
+}
+
 // A best route is never lost, and never gets longer.
 spec fn is_no_worse(now: Listing, was: Listing) -> Bool {
   if was.best is some(trip) {
     now.best is some(best) and best.route().size <= trip.route().size
   }
+}
+
+// If an update had replaced this change's floor, the change also gives that a new card.
+pub fn Listings.shelving(self, news: Listing) -> Listing {
+  was_replaced = @get(news.code())?.is_replaced else false
+  if was_replaced { Listing { ..news, moved_at: news.added_at } } else { news }
 }
 
 pub fn Listings.remove(edit self, code: Str) {
@@ -161,18 +218,23 @@ pub fn Listings.joined(self, others: Listings) -> Listings {
   all
 }
 
+pub fn Listings.replaced(self) -> List<Listing> { @by_code.values().filter(it => it.is_replaced) }
+
+// The cards on the shelf.
 pub fn Listings.newest_first(self) -> List<Listing> {
-  claim is_permutation(result, @by_code.values())
+  claim is_permutation(result, @by_code.values().filter(it => not it.is_replaced))
   claim every i in 1..result.size { result[i - 1].added_at >= result[i].added_at }
 
-  @by_code.values().sorted_by(listing => -listing.added_at.micros())
+  @by_code.values()
+    .filter(it => not it.is_replaced)
+    .sorted_by(listing => -listing.added_at.micros())
 }
 
 // A time for the next change that's later than any here, even if the clock has been put back.
 pub fn Listings.next_moment(self, now: Moment) -> Moment {
   var moment = now
   for _, it in @by_code {
-    moment = max(moment, max(it.added_at, max(it.named_at, it.bought_at)) + 1ms)
+    moment = max(moment, max(max(it.added_at, it.moved_at), max(it.named_at, it.bought_at)) + 1ms)
   }
 
   moment

@@ -45,3 +45,42 @@ test "a floor that's added after the clock was put back is still the newest" {
   listings.keep(Listing.named(shop(1), "New", listings.next_moment(Moment.from_seconds(5))))
   expect listings.newest_first().map(listing => Text(listing.name)) == ["New", "Stale"]
 }
+
+fn names(listings: Listings) -> List<Text> { listings.newest_first().map(it => Text(it.name)) }
+
+test "an update's changes give the same shelf in any order, even onto another card's floor" {
+  card = won(0, up, 3)
+  var changes: List<Listing> = [
+    card,
+    won(1, [:down, :up], 1),
+    Listing.named(shop(2), "Between", Moment.from_seconds(2)),
+  ] + card.update(shop(1), "Updated", Moment.from_seconds(4))
+
+  var listings = Listings()
+  while not changes.is_empty() { listings.keep(changes.remove(each(0..changes.size))) }
+  expect names(listings) == ["Updated", "Between"]
+  expect listings.newest_first()[0].best?.route() == [:down, :up]
+  [former] = listings.replaced() else panic("there isn't just one")
+  expect former.floor == shop(0) and former.best?.route() == up
+  expect Listing.read(former.code(), former.text_to_keep() else "") == former
+}
+
+test "a replaced floor comes back at the top with its route, even if the clock was put back" {
+  card = won(0, up, 1)
+  var listings = Listings()
+  for news in [card] + card.update(shop(1), "Updated", Moment.from_seconds(100)) {
+    listings.keep(news)
+  }
+
+  now = listings.next_moment(Moment.from_seconds(5))
+  listings.keep(listings.shelving(Listing.named(shop(0), "Back", now)))
+  expect names(listings) == ["Back", "Updated"] and listings.card(card.code())?.best == card.best
+}
+
+test "a listing that was saved before there were updates has a card" {
+  listing = won(0, up, 1)
+  text = `{"code":"`
+    + listing.code()
+    + `","added_at":1000000,"name":"Stale","named_at":0,"route":["up"],"bought_at":1000000}`
+  expect Listing.read(listing.code(), text) == listing and not listing.is_replaced
+}
