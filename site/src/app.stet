@@ -31,7 +31,7 @@ claim never uses Storage.set except [
   draft.save,
 ]
 
-// A floor only leaves the shelf once the player has been asked.
+// A card only leaves the shelf, and a route is only forgotten, once the player has been asked.
 claim before saved_floors.remove(_) { dialog.confirm returned true }
 
 type Command = undo | restart | hint | differences

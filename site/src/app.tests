@@ -104,6 +104,24 @@ test "on a phone, the Workshop is all in sight, and its buttons and the shelf's 
   expect is_in_window(tab, "header, .scene, .pad", 390.0, 800.0)
 }
 
+test "on a phone, Update and play is in sight beside Play, however long its card's name is" {
+  set_time_limit(120s)
+  tab = open_workshop()
+  tab.resize(390, 800)
+  play_tea_floor(tab, name: each("W", "🎁", "﷽").repeat(24))
+  tab.click("The Workshop")
+  paint(tab, "robot", 1, 1)
+  expect is_in_window(
+    tab,
+    ".board, .caption, .panel input, .panel button, #card-name",
+    390.0,
+    800.0,
+  )
+  buttons = tab.bounding_boxes(css(".onward button"))
+  expect buttons.size == 3 and not tab.overflows_horizontally(css("html, .onward button"))
+  expect buttons.all(box => box.y == buttons[0].y and min(box.width, box.height) >= 44.0)
+}
+
 test "no clicking about breaks the Workshop or the shelf" {
   set_time_limit(120s)
   tab = open_workshop()

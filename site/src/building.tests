@@ -56,6 +56,25 @@ pub fn play_pair_floor(tab: BrowserTab) {
   tab.click("Play")
 }
 
+// Opens the Workshop, and gives the name that "Update and play" is offered with, if it is.
+pub fn card_on_offer(tab: BrowserTab) -> Text? {
+  tab.click(role(:button, "The Workshop"))
+  if tab.is_visible("Update and play") { text_of(tab, "#card-name") } else { none }
+}
+
+// On the tea floor, these make par 2, by UU.
+pub fn paint_nearer_teapots(tab: BrowserTab) {
+  tab.click(role(:button, "The Workshop"))
+  paint(tab, "teapot", 4, 6)
+  tab.click(square(10, 6))
+}
+
+pub fn copied_address(tab: BrowserTab) -> Text {
+  link = tab.copied() else panic("nothing was copied")
+  expect link.starts_with("http") and tab.is_visible("Link copied.")
+  "/#{link.cut('#').1 else ""}"
+}
+
 // Opens the shelf, and gives each floor's name, par and stars.
 pub fn shelf_of(tab: BrowserTab) -> List<Text> {
   tab.click(role(:button, "The shelf"))

@@ -1,6 +1,7 @@
-import test_tabs { BrowserTab, open_tab, wait }
+import test_tabs { open_tab, wait }
 import ./building {
-  count_of, name_and_moves, on_shelf, open_workshop, paint_tea_floor, play_tea_floor, shelf_of,
+  copied_address, count_of, name_and_moves, on_shelf, open_workshop, paint_tea_floor,
+  play_tea_floor, shelf_of,
 }
 import ./playing { go_to_floor, hurry, open_muted_tab, text_of }
 
@@ -8,12 +9,6 @@ with test_tabs
 
 // This was made by the first version that had links.
 const tea_link = "/#floor=ObN_SlRlYQMHAAAAAAAAAAAAAAAAAAAAAAAAAAAAAAAAAAAAAAAAAAAAAAAAAAAAAAAAAQAAAAAADAAAAAAAAAwAAAAAAAAAAAAAAAAAAAAAAAAAAAAAAAAAAAAAAAAAAAAAAAAAAAAAAAAAAAAAAAA"
-
-fn copied_address(tab: BrowserTab) -> Text {
-  link = tab.copied() else panic("nothing was copied")
-  expect link.starts_with("http") and tab.is_visible("Link copied.")
-  "/#{link.cut('#').1 else ""}"
-}
 
 test "a link opens its floor under just its name, and leaves the draft alone" {
   name = "Tea & <b>café? 100% #1"

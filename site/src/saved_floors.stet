@@ -21,7 +21,7 @@ live known = @stored.joined(@unsaved)
 
 pub live listings = @known.newest_first()
 
-pub fn find(code: Str) -> Listing? { @known.get(code) }
+pub fn find(code: Str) -> Listing? { @known.card(code) }
 
 fn read_all() -> Listings {
   var found = Listings()
@@ -39,20 +39,30 @@ pub fn add(floor: Floor, name: Name) {
   // A tab that was frozen may have missed another's save.
   @stored = read_all()
   if find(Design.of(floor).code())?.name == name { return }
-  @unsaved.keep(Listing.named(floor, name, next_moment()))
+  shelve(Listing.named(floor, name, next_moment()))
+}
+
+// Puts another floor and name on the card that has this code.
+pub fn update(code: Str, floor: Floor, name: Name) {
+  @stored = read_all()
+  card = find(code) else return add(floor, name)
+  for news in card.update(floor, name, next_moment()) { @unsaved.keep(news) }
   save_waiting()
 }
 
-// A trip can't come back without its floor, which another tab may have removed.
+// A trip can't come back without its floor, which another tab may have removed or replaced.
 pub fn keep_for_trip(floor: Floor, name: Name) {
-  if @stored.get(Design.of(floor).code()) is not none { return }
-  @unsaved.keep(Listing.played(floor, name, next_moment()))
-  save_waiting()
+  if @stored.card(Design.of(floor).code()) is not none { return }
+  shelve(Listing.played(floor, name, next_moment()))
 }
 
 pub fn record(purchase: Purchase, name: Name) {
   @stored = read_all()
-  @unsaved.keep(Listing.won(purchase, name, next_moment()))
+  shelve(Listing.won(purchase, name, next_moment()))
+}
+
+fn shelve(news: Listing) {
+  @unsaved.keep(@known.shelving(news))
   save_waiting()
 }
 
@@ -67,11 +77,22 @@ fn next_moment() -> Moment { @known.next_moment(Clock.now()) }
 // Each copy also gets any floor or route that it had lost.
 pub fn save_waiting() {
   if @unsaved.is_empty() { return }
-  for listing in read_all().joined(@unsaved).newest_first() {
-    if put(listing.code(), listing.saved_text()) { @unsaved.remove(listing.code()) }
+  all = read_all().joined(@unsaved)
+
+  // A card's old floor stays until its new one is saved, or a reload would find neither.
+  if save_each(all.newest_first()) { _ = save_each(all.replaced()) }
+  @stored = read_all()
+}
+
+// This is true if they were all saved.
+fn save_each(some_listings: [Listing]) -> Bool {
+  var is_saved = true
+  for listing in some_listings {
+    code = listing.code()
+    if put(code, listing.text_to_keep()) { @unsaved.remove(code) } else { is_saved = false }
   }
 
-  @stored = read_all()
+  is_saved
 }
 
 // This is true if both copies now have the text.
@@ -88,7 +109,7 @@ pub fn put(code: Str, text: Str?) -> Bool {
   is_saved
 }
 
-// Each new floor, name or purchase that can't be saved brings the warning back.
+// Each new floor, name, update or purchase that can't be saved brings the warning back.
 task warn {
   run while not @unsaved.is_empty()
   restart on @unsaved

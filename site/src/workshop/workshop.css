@@ -37,6 +37,23 @@ legend { margin-bottom: 0.3rem; padding: 0; }
 
 .tools { display: flex; gap: 0.4rem; }
 .tools > :global(button) { flex: auto; padding-inline: 0.4rem; }
+
+/* The card's name is inside its button, since a phone has no room for another row. */
+.onward { flex-wrap: wrap; }
+
+.onward .update {
+  display: grid;
+  flex: 20 1 8rem;
+  grid-template-columns: minmax(0, 1fr);
+  gap: 0;
+  align-content: center;
+  min-width: 0;
+  padding-block: 0.15rem;
+  line-height: 1.25;
+}
+
+.update small { overflow: hidden; color: var(--brass); font-size: 0.75rem; text-overflow: ellipsis; white-space: nowrap; }
+
 .mirror { display: flex; flex: auto; gap: 0.35rem; align-items: center; }
 .name { display: flex; gap: 0.6rem; align-items: center; }
 .name input { flex: 1; min-width: 0; font-size: 1rem; }

@@ -5,6 +5,7 @@ import ../game
 import ../links
 import ../rules/departments { department, floor_plan, top_floor }
 import ../rules/design { Brush, Design, all_tiles, name_from, or_untitled }
+import ../rules/listings { Listing }
 import ../rules/verdict { MadeFloor, Verdict, most_kinds, verdict_on }
 import ../saved_floors
 import ./board { Board }
@@ -85,15 +86,39 @@ view Brushes() {
   </fieldset>
 }
 
+fn play(made: MadeFloor) {
+  game.play(made, draft.name)
+  draft.note_played()
+}
+
+fn update_and_play(card: Str, made: MadeFloor) {
+  game.update_and_play(card, made, draft.name)
+  draft.note_updated()
+}
+
+// The draft's card, if that's on the shelf and has another floor.
+fn card_to_update() -> Listing? {
+  code = try draft.card
+  if code == draft.design.code() { none } else { saved_floors.find(code) }
+}
+
 view Onward(made: MadeFloor?) {
-  <div class="tools">
-    <button
-      class="primary"
-      disabled={made is none}
-      on.click={game.play(made else return, draft.name)}
-    >
+  <div class="tools onward">
+    <button class="primary" disabled={made is none} on.click={play(made else return)}>
       <Icon name={icons.play}/>"Play"
     </button>
+    if card_to_update() is some(card) {
+      <button
+        class="update"
+        aria-label="Update and play"
+        aria-describedby="card-name"
+        disabled={made is none}
+        on.click={update_and_play(card.code(), made else return)}
+      >
+        <span>"Update and play"</span>
+        <small id="card-name" dir="auto">{card.name}</small>
+      </button>
+    }
     <button
       disabled={made is none}
       on.click={links.share(made else return, or_untitled(draft.name))}
@@ -136,7 +161,13 @@ view StartFrom() {
       </menus.MenuItem>
     }
     for listing in saved_floors.listings key listing.code() {
-      <menus.MenuItem on.click={draft.start_from(Design.of(listing.floor), listing.name)}>
+      <menus.MenuItem
+        on.click={draft.start_from(
+          Design.of(listing.floor),
+          listing.name,
+          model_card: listing.code(),
+        )}
+      >
         "Shelf: {listing.name}"
       </menus.MenuItem>
     }
