@@ -1,4 +1,5 @@
 // "Update and play", and the card that the draft remembers.
+import random
 import test_tabs { css, open_tab }
 import ./building {
   card_on_offer, copied_address, name_and_moves, on_shelf, open_workshop, paint,
@@ -179,4 +180,166 @@ test "a draft that was saved before there were cards opens with none" {
   paint(tab, "robot", 1, 1)
   expect caption(tab).starts_with("Par is 4.") and tab.value("Name") == "Old"
   expect card_on_offer(tab) is none
+}
+
+test "an update leaves the old floor's stars and trip to it, for when it comes back" {
+  tab = open_muted_tab()
+  play_tea_floor(tab)
+  hurry(tab, "UUUU")
+  on_shelf(tab, "Tea", "Copy link")
+  link = copied_address(tab)
+  on_shelf(tab, "Tea", "Play")
+  hurry(tab, "U")
+
+  // The old route and trip would both work on this floor too.
+  tab.click("The Workshop")
+  paint(tab, "robot", 1, 1)
+  tab.type("Name", "Toys")
+  tab.click(update)
+  expect name_and_moves(tab) == "Toys|0"
+  if each(true, false) {
+    tab.reload()
+    expect name_and_moves(tab) == "Perfumery|0"
+  }
+
+  expect shelf_of(tab) == ["Toys Par 4 ☆☆☆"]
+  way = each("link", "Play", update)
+  if way == "link" {
+    tab.visit(link)
+  } else {
+    tab.click("The Workshop")
+    paint(tab, "carpet", 1, 1)
+    tab.type("Name", "Tea")
+    tab.click(way)
+  }
+
+  expect name_and_moves(tab) == "Tea|1"
+  tab.reload()
+  expect shelf_of(tab).first() == "Tea Par 4 ★★★"
+  expect shelf_of(tab)[1..] == if way == update { [] } else { ["Toys Par 4 ☆☆☆"] }
+}
+
+test "an update to another card's floor leaves one card, in its own place, with those stars" {
+  tab = open_muted_tab()
+  play_tea_floor(tab)
+  hurry(tab, "UUUU")
+  play_pair_floor(tab)
+  tab.click("The Workshop")
+  start_from(tab, "Shelf: Tea")
+  paint(tab, "robot", 1, 1)
+  tab.type("Name", "Toys")
+  tab.click("Play")
+  tab.click("The Workshop")
+  tab.click("Undo")
+  tab.click(update)
+  for _ in 0..2 {
+    expect shelf_of(tab) == ["Toys Par 4 ★★★", "Pair Par 3 ☆☆☆"]
+    tab.reload()
+  }
+}
+
+test "a tab that's on the old floor keeps its trip, and a move there puts the floor back" {
+  (first, second) = (open_muted_tab(), open_tab("/"))
+  play_tea_floor(first)
+  hurry(first, "DDUUUU")
+  on_shelf(first, "Tea", "Play")
+  hurry(first, "U")
+  paint_nearer_teapots(second)
+  second.type("Name", "Quick tea")
+  second.click(update)
+  expect name_and_moves(first) == "Tea|1" and shelf_of(second) == ["Quick tea Par 2 ☆☆☆"]
+  hurry(first, "U")
+  second.reload()
+  expect name_and_moves(second) == "Tea|2"
+  expect shelf_of(second) == ["Tea Par 4 ★★☆", "Quick tea Par 2 ☆☆☆"]
+}
+
+test "an update that can't be saved stays in its tab, and the saved card stays as it was" {
+  (first, second) = (open_muted_tab(), open_tab("/"))
+  play_tea_floor(first)
+  (route, stars) = each(("", "☆☆☆"), ("UUUU", "★★★"))
+  hurry(first, route)
+  paint_nearer_teapots(first)
+  first.set_storage_full(true)
+  first.click(update)
+  first.set_storage_full(false)
+  expect first.has_text(css("body"), "shelf couldn't be saved")
+  expect shelf_of(first) == ["Tea Par 2 ☆☆☆"] and shelf_of(second) == ["Tea Par 4 {stars}"]
+  if each(true, false) {
+    first.reload()
+    expect shelf_of(first) == ["Tea Par 4 {stars}"] and card_on_offer(first) == "Tea"
+  } else {
+    on_shelf(first, "Tea", "Play")
+    hurry(first, "UU")
+    expect not first.has_text(css("body"), "shelf couldn't be saved")
+    expect shelf_of(second) == ["Tea Par 2 ★★★"]
+  }
+}
+
+test "an update holds even if one copy of the old floor has missed it" {
+  tab = open_muted_tab()
+  play_tea_floor(tab)
+  hurry(tab, "UUUU")
+  key = tab.stored_keys(:local).first_where(it => it.starts_with("shelf/")) else panic("no floor")
+  before = tab.stored(:local, key)
+  paint_nearer_teapots(tab)
+  tab.click(update)
+  tab.store(each(:local, :unsent), key, before, is_heard: false)
+  tab.reload()
+  expect shelf_of(tab) == ["Tea Par 2 ☆☆☆"]
+}
+
+// The model's floors differ only in how far below the teapots the entrance is, which is their par.
+data ModelCard { par: Int, name: Text }
+
+test "two tabs that play, update and remove at random have a plain model's shelf" {
+  set_time_limit(120s)
+  var dice = random.new(each(0..4)), cards = List<ModelCard>(), won = Set<Int>()
+  var draft_card: Int? = none
+  tabs = [open_workshop(), open_tab("/")]
+  paint(tabs[0], "teapot", 4, 4)
+  for round in 0..10 {
+    (tab, par, name) = (tabs[dice.below(2)], 1 + dice.below(4), "Round {round}")
+    tab.click("The Workshop")
+    if not cards.is_empty() and dice.below(4) == 0 {
+      copied = cards[dice.below(cards.size)]
+      start_from(tab, "Shelf: {copied.name}")
+      draft_card = copied.par
+    }
+
+    paint(tab, "Ava's entrance", 4, 4 + par)
+    tab.type("Name", name)
+    offered = cards.find_where(card => card.par == draft_card and card.par != par)
+    expect card_on_offer(tab) == offered.map(at => cards[at].name)
+    card = ModelCard { par, name }
+    if offered is some(at) and dice.below(3) > 0 {
+      tab.click(update)
+      cards[at] = card
+      cards.retain(other => other.par != par or other == card)
+    } else {
+      tab.click("Play")
+      if cards.find_where(other => other.par == par) is some(at) {
+        cards[at] = card
+      } else {
+        cards.insert(0, card)
+      }
+    }
+
+    draft_card = par
+    if dice.below(3) == 0 {
+      hurry(tab, "U".repeat(par))
+      won.add(par)
+    }
+
+    if dice.below(6) == 0 {
+      removed = cards.remove(dice.below(cards.size))
+      remove_floor(tab, removed.name)
+      _ = won.swap_remove(removed.par)
+    }
+
+    if dice.below(4) == 0 { tab.reload() }
+    expected =
+      cards.map(it => "{it.name} Par {it.par} {if won.has(it.par) { "★★★" } else { "☆☆☆" }}")
+    for viewer in tabs { expect shelf_of(viewer) == expected }
+  }
 }
