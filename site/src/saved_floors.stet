@@ -46,7 +46,7 @@ pub fn add(floor: Floor, name: Name) {
 pub fn update(code: Str, floor: Floor, name: Name) {
   @stored = read_all()
   card = find(code) else return add(floor, name)
-  for news in card.update(floor, name, next_moment()) { @unsaved.keep(news) }
+  @unsaved.update(card, floor, name, next_moment())
   save_waiting()
 }
 

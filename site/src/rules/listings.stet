@@ -38,12 +38,6 @@ pub fn Listing.won(purchase: Purchase, name: Name, now: Moment) -> Listing {
   Listing { floor: purchase.trip.floor, added_at: now, name, best: purchase.trip, bought_at: now }
 }
 
-// The two changes that put another floor and name on a card.
-pub fn Listing.update(self, floor: Floor, name: Name, now: Moment) -> List<Listing> {
-  updated = Listing { floor, added_at: @added_at, name, named_at: now, moved_at: now }
-  [updated, Listing { ..self, is_replaced: true, moved_at: now }]
-}
-
 pub fn Listing.code(self) -> Text { Design.of(@floor).code() }
 
 fn Listing.beats(self, other: Listing) -> Bool {
@@ -163,6 +157,9 @@ pub fn Listings.get(self, code: Str) -> Listing? {
 
 // This is none unless the floor is on the shelf.
 pub fn Listings.card(self, code: Str) -> Listing? {
+  claim (result is not none) == (@get(code) is some(listing) and not listing.is_replaced)
+  claim result is none or result == @get(code)
+
   listing = try @get(code)
   if listing.is_replaced { none } else { listing }
 }
@@ -203,6 +200,31 @@ spec fn is_no_worse(now: Listing, was: Listing) -> Bool {
 pub fn Listings.shelving(self, news: Listing) -> Listing {
   was_replaced = @get(news.code())?.is_replaced else false
   if was_replaced { Listing { ..news, moved_at: news.added_at } } else { news }
+}
+
+// Keeps the two changes that put another floor and name on this card.
+pub fn Listings.update(edit self, card: Listing, floor: Floor, name: Name, now: Moment) {
+  spec code = Design.of(floor).code()
+  spec is_latest = every _, it in old @by_code { it.named_at < now and it.moved_at < now }
+  claim if is_latest and code != card.code() {
+    @card(card.code()) is none
+      and @card(code) is some(updated)
+      and updated.floor == floor
+      and updated.name == name
+      and updated.added_at == card.added_at
+  }
+
+  claim every other: Text {
+    other == code or other == card.code() or @get(other) == (old self).get(other)
+  }
+
+  // No floor loses its best route, and none gets another's.
+  claim if (old self).get(card.code()) == card {
+    every any_code: Text { @get(any_code)?.best == (old self).get(any_code)?.best }
+  }
+
+  @keep(Listing { floor, added_at: card.added_at, name, named_at: now, moved_at: now })
+  @keep(Listing { ..card, is_replaced: true, moved_at: now })
 }
 
 pub fn Listings.remove(edit self, code: Str) {

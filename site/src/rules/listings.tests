@@ -50,11 +50,15 @@ fn names(listings: Listings) -> List<Text> { listings.newest_first().map(it => T
 
 test "an update's changes give the same shelf in any order, even onto another card's floor" {
   card = won(0, up, 3)
+  var unsaved = Listings()
+  unsaved.update(card, shop(1), "Updated", Moment.from_seconds(4))
   var changes: List<Listing> = [
     card,
     won(1, [:down, :up], 1),
     Listing.named(shop(2), "Between", Moment.from_seconds(2)),
-  ] + card.update(shop(1), "Updated", Moment.from_seconds(4))
+  ]
+    + unsaved.newest_first()
+    + unsaved.replaced()
 
   var listings = Listings()
   while not changes.is_empty() { listings.keep(changes.remove(each(0..changes.size))) }
@@ -68,10 +72,7 @@ test "an update's changes give the same shelf in any order, even onto another ca
 test "a replaced floor comes back at the top with its route, even if the clock was put back" {
   card = won(0, up, 1)
   var listings = Listings()
-  for news in [card] + card.update(shop(1), "Updated", Moment.from_seconds(100)) {
-    listings.keep(news)
-  }
-
+  listings.update(card, shop(1), "Updated", Moment.from_seconds(100))
   now = listings.next_moment(Moment.from_seconds(5))
   listings.keep(listings.shelving(Listing.named(shop(0), "Back", now)))
   expect names(listings) == ["Back", "Updated"] and listings.card(card.code())?.best == card.best
