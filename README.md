@@ -60,6 +60,8 @@ The Workshop, in the header, holds one draft. Choose a brush, and click, tap or 
 - Unfinished trips and the draft may not outlast a crash of the browser, and a floor that was removed or replaced just before one may come back.
 - Each made floor is saved twice too, with its route. If neither copy can be read, it's left out with no message, and playing it again saves over them.
 - The shelf works out every par as it opens, which takes about a second and a half for 200 floors.
+- A replaced floor's route and trip stay in storage until that floor is brought back and removed. With 200 cards an update takes about 80 ms, and about 300 ms if 1,000 replaced floors also have routes.
+- A card's name that's too wide for the "Update and play" button ends in "…".
 - On a phone that's on its side, the store leaves out its legend and the story. Both are in the help.
 
 ## What's proved
@@ -79,8 +81,9 @@ These are claims in site/src/rules and replay/tape.stet. They hold for any floor
 - **Brushes.** Painting a square changes just that square and, with Mirror, its mirror image, as described above. The entrance is always carpet.
 - **The verdict** is the first of the six that applies. A made floor can only come from one, and then it can be won in par and no fewer moves, and no move on it is cut short by the 416 ticks. Its wish list has just the kinds that are on two squares or more. Which squares are marked is only tested.
 - **Links.** The text after the `#` reads back as the very design and name that were put in it.
-- **Made floors' routes and trips.** A trip or a purchase is always of the floor that it's held under. No two floors share a trip's key, not even one of the twelve and its copy. A listing reads back from its saved text unchanged, and never as another floor's. Keeping or removing a listing changes no other. Keeping one never loses or lengthens its best route, and gives it the later name. The list is in order of when they were added. The shelf writes only to keys that begin with `shelf/`.
-- **Removing.** The page only takes a floor off the shelf after a question that was answered yes.
+- **Made floors' routes and trips.** A trip or a purchase is always of the floor that it's held under. No two floors share a trip's key, not even one of the twelve and its copy. A listing reads back from its saved text unchanged, and never as another floor's. Keeping or removing a listing changes no other. Keeping one never loses or lengthens its best route, and gives it the later name. The list has just the floors that are on cards, in order of when those cards were added. The shelf writes only to keys that begin with `shelf/`.
+- **Updates.** An update that's later than every other change gives the card the very floor and name that it's handed, keeps its place, and leaves the old floor with no card. It changes no third floor, and every floor has the best route that it had. A floor's saved text is only dropped by a save if it's been replaced and has no best route. Joining an update to what's stored, and handing it the right draft and card, are only tested.
+- **Removing.** The page only removes a card after a question that was answered yes. An update doesn't ask.
 
 ## What's only tested
 
@@ -97,7 +100,8 @@ These are claims in site/src/rules and replay/tape.stet. They hold for any floor
 - That a link which is cut short or has a character changed is refused, which rests on a checksum, and that the first version's links still open.
 - The Workshop: strokes by mouse, finger and keys, Undo, names, and the draft through a reload and in two tabs.
 - That the browser keeps made floors through a reload, in two tabs, after damage to either copy and when storage is full; that the newer of two equal routes is kept; that removing one forgets its route and trip; and when a link is opened and leaves the address.
-- That the Workshop and shelf fit 390 by 800, and the store 844 by 390.
+- Which card the draft has, when "Update and play" is offered, and that an update holds through a reload, in two tabs and when storage is full; that the old floor's route and trip come back with it, and its link still opens it. Two tabs that play, update and remove at random are compared with a plain model.
+- That the Workshop and shelf fit 390 by 800, even when the draft's card has a long name, and the store 844 by 390.
 - Which notes are chosen. No test hears them.
 
 ## The code
