@@ -66,24 +66,31 @@ The Workshop, in the header, holds one draft. Choose a brush, and click, tap or 
 
 ## What's proved
 
-These are claims in site/src/rules and replay/tape.stet. They hold for any floor plan that's accepted, and for calls that return. No claim says what the page draws.
+These hold on any floor that can be played. They share two gaps:
 
-- **Controls.** Each frame of a trip follows from the one before, by one step function that's given mirrored controls and treats both twins alike. They always face mirrored ways, and nothing follows a meeting or a purchase.
+- **They're about the rules, and not the page.** That the page hands a rule the right floor, trip or draft, and draws its answer, is only tested. So is that the search for a route comes to an end.
+- **Saving is proved one step at a time, and not from end to end.** Putting those steps together with what the browser has stored is only tested. So it's tested, and not proved, that a save, a reload or an update never loses a best route, a trip or a card.
+
+The claims are in site/src/rules and replay/tape.stet, apart from those on storage and removing, which are in app.stet and the two saved_ files.
+
+- **Controls.** On every tick the twins get mirrored controls, and the store treats them alike. They always face mirrored ways, and nothing follows a meeting or a purchase.
 - **Motion.** In a symmetrical store they stay mirror images. In any store, their steps are mirrored unless they're being carried differently or just one is blocked. A walkway carries a twin its own way, and polish the way that they came, until something is in the way. Nothing else carries, and only walls, counters and displays block. Nobody is ever inside a counter or a display. A move runs until both have stopped, the trip ends, or the 416 ticks are up.
 - **Sight.** Unless they've bumped, a twin spots the other exactly when that one is within view and the line is clear. A line is clear exactly when it has no point in a display or the coats.
-- **Meetings.** The twins bump exactly when they come to one point during a tick. No meeting goes unnoticed on any frame, including the first.
+- **Meetings.** The twins bump exactly when they come to one point during a tick. No meeting goes unnoticed, even at the entrance.
 - **Purchases.** One happens exactly when both stand on gifts of one kind and haven't met. They never buy the same single item.
-- **Near misses.** A trip's list has every tick on which just one thing saved them, and no other. Each entry is a whole run, so an unbroken stretch behind something tall is exactly one. It has its nearest tick, and the one name that's right for that tick. They're in order, and don't overlap. The square that's chosen for the outline is on the line, and of the kind named. The tape never runs past a tick that it's told to hold at.
-- **Hints.** The search's route buys the presents, no route is shorter, and it comes back with none only if there's none. So a hint's move begins a shortest route, and its count is right. "There's no way to the presents from here" is true, and the number of moves to undo is the fewest that opens a way.
-- **Undo** takes back exactly one move, and leaves the trip as it was before that move. With no moves, it brings back the very trip that the floor's last Restart threw away, once. That trip is always unfinished and of that floor. Moves, undoing them and a Restart with no moves leave it waiting, and a purchase forgets it.
-- **Saving.** Keeping a purchase on one of the twelve makes it its floor's best unless a shorter one is known, and changes no other floor's. Where two saved copies differ, each floor gets the shorter route. The routes read back unchanged from their saved text, and each gives back the very trip that was played. Stars follow from moves and par as described above.
-- **Unfinished trips.** A trip's saved text gives back that very trip on its own floor, and nothing on another. A trip with no moves, or one that ended in a purchase, has no such text. Any text at all gives either the whole unfinished trip that it spells out for that floor, or no moves. Saving or forgetting a trip writes only to keys that begin with `trip/`, and the best routes' don't.
+- **Near misses.** A trip's near misses cover every tick on which just one thing saved them, and no other. They're in order, and don't overlap. An unbroken stretch behind something tall is exactly one. Each is rightly named at its nearest tick, and the square that's chosen for its outline is on the line, and of the kind named. The replay never runs past a tick that it's told to hold at.
+- **Hints.** A hint's move begins a shortest route, and its count is right. "There's no way to the presents from here" is true, and the number of moves to undo is the fewest that opens a way.
+- **Undo** takes back exactly one move, and leaves the trip as it was before that move. With no moves, it brings back the very trip that the floor's last Restart threw away, once. That trip waits through moves, their undoing and a Restart with no moves, and a purchase forgets it.
+- **Stars** follow from moves and par as described above.
+- **Best routes on the twelve.** Adding one purchase makes it its floor's best unless a shorter one is known, and changes no other floor's. Where two saved copies differ, each floor gets the shorter route. A saved route gives back the very trip that was played.
+- **Unfinished trips.** A trip's saved text gives back that very trip on its own floor, and nothing on another. A trip with no moves, or one that ended in a purchase, has no such text. Even a damaged text gives either the whole trip that it spells out, or no moves.
 - **Brushes.** Painting a square changes just that square and, with Mirror, its mirror image, as described above. The entrance is always carpet.
-- **The verdict** is the first of the six that applies. A made floor can only come from one, and then it can be won in par and no fewer moves, and no move on it is cut short by the 416 ticks. Its wish list has just the kinds that are on two squares or more. Which squares are marked is only tested.
-- **Links.** The text after the `#` reads back as the very design and name that were put in it.
-- **Made floors' routes and trips.** A trip or a purchase is always of the floor that it's held under. No two floors share a trip's key, not even one of the twelve and its copy. A listing reads back from its saved text unchanged, and never as another floor's. Keeping or removing a listing changes no other. Keeping one never loses or lengthens its best route, and gives it the later name. The list has just the floors that are on cards, in order of when those cards were added. The shelf writes only to keys that begin with `shelf/`.
-- **Updates.** An update that's later than every other change gives the card the very floor and name that it's handed, keeps its place, and leaves the old floor with no card. It changes no third floor, and every floor has the best route that it had. A floor's saved text is only dropped by a save if it's been replaced and has no best route. Joining an update to what's stored, and handing it the right draft and card, are only tested.
-- **Removing.** The page only removes a card after a question that was answered yes. An update doesn't ask.
+- **The verdict** is the first of the six that applies. A made floor that's played can be won in par and no fewer moves, and no move on it is cut short by the 416 ticks. Its wish list, and which squares are marked, are only tested.
+- **Links.** The text after the `#` reads back as the very squares, entrance and name that were put in it.
+- **The shelf.** A card's saved text gives back its floor, name, place and best route, and never another floor's. Adding one change to a floor keeps the shorter route and the later name. Neither that nor removing a floor changes any other. The shelf lists just the floors that have cards, with the card that was added last at the top.
+- **Updates.** An update gives the card the very floor and name that it's handed, keeps its place, leaves the old floor with no card, and changes no third floor. That depends on its being dated after every earlier change, which is only tested.
+- **Nothing is saved in another's place.** A route or a trip always belongs to the floor that it was played on. No two floors share a key for their trips, not even one of the twelve and its copy. Trips are written only under `trip/` in the browser's storage, and the shelf only under `shelf/`.
+- **Removing.** Remove only acts after a question was answered yes. An update doesn't ask, even when it makes two cards one.
 
 ## What's only tested
 
@@ -96,7 +103,7 @@ These are claims in site/src/rules and replay/tape.stet. They hold for any floor
 - That an unfinished trip changes only by a move, Undo or Restart in its own store, wherever else the player goes.
 - That the page saves a trip just when it changes, reads the trips only as it opens, and opens on the right floor. Two tabs that play and reload at random are compared with a plain model.
 - That the browser keeps the routes, through a reload, in two tabs, and after storage has been full, which includes joining a tab's unsaved purchases to the saved ones. Each purchase saves them all twice, and one copy is of the kind that outlasts a crash, so after that, losing or damaging just one costs nothing. No test kills a browser, which was only tried by hand. The compiler checks that only saving a purchase, a trip, a made floor or the draft, forgetting a trip, and the sound button write to its storage.
-- That the verdict and its marked squares are the plain model's on random floors, and that a ride which ends by itself takes no more than 416 ticks. The slowest verdict that was found took 70 ms, timed by hand.
+- That a made floor's wish list is right, that the verdict and its marked squares are the plain model's on random floors, and that a ride which ends by itself takes no more than 416 ticks. The slowest verdict that was found took 70 ms, timed by hand.
 - That a link which is cut short or has a character changed is refused, which rests on a checksum, and that the first version's links still open.
 - The Workshop: strokes by mouse, finger and keys, Undo, names, and the draft through a reload and in two tabs.
 - That the browser keeps made floors through a reload, in two tabs, after damage to either copy and when storage is full; that the newer of two equal routes is kept; that removing one forgets its route and trip; and when a link is opened and leaves the address.
