@@ -60,3 +60,49 @@ In a scratch copy I made four slips at once, and `stet prove` still proved all 1
 - `wish_list` always asked for a drum.
 
 The claim in `Listings.update` that no floor loses its best route only applies if the card is already among those listings. The page calls it on a tab's unsaved changes, which are nearly always empty. So README.md should call these things tested, and the next commit has it do so.
+
+## 2027-01-09, second review, at cfa9dd0
+
+I looked where the first review didn't: at the replay, the birthday, the drawing and the keys. I found three bugs, all in what's shown. None loses anything or breaks a rule of the game. The code hasn't changed, so the three bugs above are still open. I didn't check what's called proved.
+
+### What I tried
+
+All of it was on the built site, in Chromium. The phones were emulated, with touch.
+
+- All twelve floors, by following the hints. Each was won in par.
+- The store, replay, birthday and help at sizes from 320 by 568 to 768 by 1024, upright and on their sides. Also long names, and high-contrast colors.
+- About 2,200 random clicks, double clicks, keys and pasted links, with no error. At 76 points the store, shelf, birthday or draft was compared with a fresh tab's, and showed the same.
+- A browser that was killed after a purchase on a made floor, and then reopened by that floor's link. The stars came back each time. A removed card stayed away after an instant reload, closed tab or quit.
+- One link pasted over another, Back and Forward, and names with a byte order mark, a NUL, a line break or 24 flags.
+- A trip of 3,200 moves, which reloaded in under a second, and a tape with 601 near misses.
+- Keys after a button had been disabled, with Caps Lock, and on the slider and the brushes. Double taps on "Play" and "Remove".
+
+### Bugs, worst first
+
+**1. On a small phone that's on its side, the replay plays out of sight.**
+
+- Input: at 667 by 375, with nothing saved, buy on floor 1 by tapping UULUURUUR on the pad. Don't scroll.
+- Right answer: the replay is in sight as it plays. SPEC.md has it reveal all the near misses, and the store fits this screen.
+- What it did: the page scrolled itself down to "Next floor", leaving just the bottom 40 of the picture's 387 pixels. The tape ran to its end up there, with neither twin nor the near miss in sight. It's the same at 740 by 360.
+- At 844 by 390, the page scrolls most of the top row away. On floor 5, RRUUURDRDLUUU ends there, so the twins are cut off as they buy.
+
+**2. On an upright phone, a tape or floor that's chosen low on the birthday opens scrolled past its picture.**
+
+- Input: at 390 by 800, buy on floor 12 by LUURURRDDLURURRDDDRDDRURDLLL. Open the birthday, scroll to the bottom, and tap "Patisserie".
+- Right answer: the tape is in sight as it starts to play.
+- What it did: just the bottom third of the picture was on the screen, and the tape held at its first near miss above that. At 390 by 664, none of the picture was on the screen.
+- Floor 11's "Go shopping", beside that tape, opens with just the bottom 33 of the store's 239 pixels in sight, or none at 390 by 664.
+
+**3. A hint's arrow loses its head at the edge of the store.**
+
+- Input: on floor 12, play LUURURRDD, which is what the hints say, and press H.
+- Right answer: an arrow that points left, as the caption says.
+- What it did: it drew just a stub of the arrow's tail, and cut off the rest. The caption is right. That's the only such hint on the twelve hinted routes.
+
+### For the owner to decide
+
+I saw each of these.
+
+- **"They never came close" can be untrue.** From a blank, paint displays all down column 7 and teapots at (6, 5) and (8, 5), and move the entrance to (6, 8). UUU keeps the twins two squares apart all the way, and the replay says that they never came close. It's right that there's no near miss, since two things saved them.
+- **With high-contrast colors forced, the Workshop's plan has no squares.** It's a white sheet, and neither the keyboard's square nor the chosen brush is marked.
+- **With a Russian keyboard layout, the W and Z keys do nothing.** The arrows and the buttons don't depend on the layout.
