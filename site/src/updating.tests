@@ -11,6 +11,9 @@ import ./playing { caption, go_to_floor, hurry, open_muted_tab, text_of }
 with test_tabs
 
 const update = "Update and play"
+const ready = "Par is 4. This floor is ready to play."
+
+fn taken_by(name: Str) -> Text { "{ready} “{name}” has this floor, so Update is disabled." }
 
 test "updating a copy of floor 3 leaves one card, and floor 3 as it was" {
   tab = open_workshop()
@@ -236,6 +239,49 @@ test "an update to another card's floor leaves one card, in its own place, with 
     expect shelf_of(tab) == ["Toys Par 4 ★★★", "Pair Par 3 ☆☆☆"]
     tab.reload()
   }
+}
+
+test "Update is disabled while another card has the draft's floor, and the Workshop names that card" {
+  tab = open_muted_tab()
+  play_tea_floor(tab)
+  hurry(tab, "UUUU")
+  tab.click("The Workshop")
+  paint(tab, "robot", 1, 1)
+  tab.type("Name", "Toys")
+  tab.click("Play")
+  tab.click("The Workshop")
+  tab.click("Undo")
+  expect tab.is_disabled(update) and tab.is_enabled("Play") and caption(tab) == taken_by("Tea")
+  paint(tab, "kite", 2, 1)
+  expect caption(tab) == ready
+  tab.click(update)
+  expect shelf_of(tab) == ["Toys Par 4 ☆☆☆", "Tea Par 4 ★★★"]
+  tab.click("The Workshop")
+  for (name, second_square) in [("Tea", "carpet"), ("Toys", "kite")] {
+    start_from(tab, "Shelf: {name}")
+    expect tile_at(tab, 1, 1) == "carpet" and tile_at(tab, 2, 1) == second_square
+    expect caption(tab) == ready
+  }
+}
+
+test "a card that another tab adds disables Update, and a floor that's out of sight doesn't" {
+  first = open_muted_tab()
+  play_tea_floor(first)
+  hurry(first, "UUUU")
+  paint_nearer_teapots(first)
+  first.click(update)
+  first.click("The Workshop")
+  for _ in 0..2 { first.click("Undo") }
+  first.click(update)
+  expect shelf_of(first) == ["Tea Par 4 ★★★"]
+  first.click("The Workshop")
+  paint(first, "robot", 1, 1)
+  first.type("Name", "Toys")
+  first.click("Copy link")
+  second = open_tab(copied_address(first))
+  expect first.is_disabled(update) and caption(first) == taken_by("Toys")
+  remove_floor(second, "Toys")
+  expect first.is_enabled(update) and caption(first) == ready
 }
 
 test "a tab that's on the old floor keeps its trip, and a move there puts the floor back" {
