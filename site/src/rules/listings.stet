@@ -218,6 +218,12 @@ pub fn Listings.update(edit self, card: Listing, floor: Floor, name: Name, now: 
     other == code or other == card.code() or @get(other) == (old self).get(other)
   }
 
+  // No other card is touched, and the shelf has as many as it had.
+  claim @card_count() == (old self).card_count()
+  claim every other: Text {
+    other == card.code() or (old self).card(other) is none or @get(other) == (old self).get(other)
+  }
+
   // No floor loses its best route, and none gets another's.
   claim if (old self).get(card.code()) == card {
     every any_code: Text { @get(any_code)?.best == (old self).get(any_code)?.best }
@@ -226,6 +232,8 @@ pub fn Listings.update(edit self, card: Listing, floor: Floor, name: Name, now: 
   @keep(Listing { floor, added_at: card.added_at, name, named_at: now, moved_at: now })
   @keep(Listing { ..card, is_replaced: true, moved_at: now })
 }
+
+spec fn Listings.card_count(self) -> Int { @by_code.values().count(it => not it.is_replaced) }
 
 pub fn Listings.remove(edit self, code: Str) {
   claim @get(code) is none
