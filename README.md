@@ -46,7 +46,8 @@ The Workshop, in the header, holds one draft. Choose a brush, and click, tap or 
 - **Every floor that can be played can be won, and its par is the fewest moves,** wherever it came from. No link or saved text holds a par.
 - **A made floor plays like the twelve.** Its wish list has the kinds that are on two squares or more, and its replay leads on to the shelf. The birthday counts only the twelve, and a copy of one of them is a floor of its own.
 - **The shelf** has every made floor that was played or opened by link, with the one that was added last at the top. Floors with the same squares and entrance are one floor, under the name that the Workshop or a link last gave it. Removing one asks first, and forgets its route and trip. If another tab is still on that floor, the next change to its trip there puts the floor back, without the old route.
-- **"Update and play"** is offered, with the card's name, when the draft's card is on the shelf and its squares or entrance differ from the draft's. It puts the draft's very squares, entrance and name on that card, and opens the floor. The card keeps its place, shows the new floor's par, and is still the draft's card. If another card already has that floor, the two become one, in the updated card's place. "Play" keeps a variation beside the original, and painting, Undo and "Copy link" change no card.
+- **"Update and play"** is offered, with the card's name, when the draft's card is on the shelf and its squares or entrance differ from the draft's. It puts the draft's very squares, entrance and name on that card, and opens the floor. The card keeps its place, shows the new floor's par, and is still the draft's card. "Play" keeps a variation beside the original, and painting, Undo and "Copy link" change no card.
+- **An update changes only the card that its button names, and never changes how many cards there are.** While another card has the draft's squares and entrance, Update is disabled, and the Workshop says so, with that card's name. A floor that's only kept out of sight has no card, so it's not in the way.
 - **An update loses no route or trip, so it doesn't ask first.** The card shows its new floor's own stars. The old floor's best route and trip are kept out of sight, and come back if that floor does, by a link, "Play" or another update. Until then the page doesn't open on it. If another tab is still on the old floor, the next change to its trip there puts it back as a new card.
 - **The rules above for best routes and unfinished trips cover made floors,** and two tabs don't lose each other's floors. A floor, a name or an update that can't be saved stays in its tab, with a warning, just as a purchase does. It's saved with that tab's next purchase or floor, or by "Save again". A saved floor that's damaged is left out, and costs no other.
 - **Stars, routes and trips belong only to the floor that they were played on.** Nothing that's done with one floor changes another's.
@@ -61,7 +62,7 @@ The Workshop, in the header, holds one draft. Choose a brush, and click, tap or 
 - Each made floor is saved twice too, with its route. If neither copy can be read, it's left out with no message, and playing it again saves over them.
 - The shelf works out every par as it opens, which takes about a second and a half for 200 floors.
 - A replaced floor's route and trip stay in storage until that floor is brought back and removed. With 200 cards an update takes about 80 ms, and about 300 ms if 1,000 replaced floors also have routes.
-- A card's name that's too wide for the "Update and play" button ends in "…".
+- A card's name that's too wide for the "Update and play" button, or for the Workshop's caption, ends in "…".
 - On a phone that's on its side, the store leaves out its legend and the story. Both are in the help.
 
 ## What's proved
@@ -88,9 +89,9 @@ The claims are in site/src/rules and replay/tape.stet, apart from those on stora
 - **The verdict** is the first of the six that applies. A made floor that's played can be won in par and no fewer moves, and no move on it is cut short by the 416 ticks. Its wish list, and which squares are marked, are only tested.
 - **Links.** The text after the `#` reads back as the very squares, entrance and name that were put in it.
 - **The shelf.** A card's saved text gives back its floor, name, place and best route, and never another floor's. Adding one change to a floor keeps the shorter route and the later name. Neither that nor removing a floor changes any other. The shelf lists just the floors that have cards, with the card that was added last at the top.
-- **Updates.** An update gives the card the very floor and name that it's handed, keeps its place, leaves the old floor with no card, and changes no third floor. That depends on its being dated after every earlier change, which is only tested.
+- **Updates.** An update touches no other card or third floor, leaves as many cards as there were, and changes no floor's best route. Unless it's refused, it gives the card the very floor that it's handed, keeps its place, and leaves the old floor with no card. If it's dated after every earlier change, which is only tested, the card gets the name too, and it's refused only if the card has gone or another has that floor.
 - **Nothing is saved in another's place.** A route or a trip always belongs to the floor that it was played on. No two floors share a key for their trips, not even one of the twelve and its copy. Trips are written only under `trip/` in the browser's storage, and the shelf only under `shelf/`.
-- **Removing.** Remove only acts after a question was answered yes. An update doesn't ask, even when it makes two cards one.
+- **Removing.** Remove only acts after a question was answered yes.
 
 ## What's only tested
 

@@ -97,12 +97,6 @@ pub fn play(made: MadeFloor, given: Name) {
   visit(:made(made))
 }
 
-// Like `play`, but the floor goes on the card that has this code. The old floor's trip waits.
-pub fn update_and_play(card: Str, made: MadeFloor, given: Name) {
-  saved_floors.update(card, made.floor, or_untitled(given))
-  visit(:made(made))
-}
-
 // Takes a floor off the shelf, with its route and its trip.
 pub fn remove(made: MadeFloor) {
   place = Venue.made(made)

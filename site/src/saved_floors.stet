@@ -42,12 +42,18 @@ pub fn add(floor: Floor, name: Name) {
   shelve(Listing.named(floor, name, next_moment()))
 }
 
-// Puts another floor and name on the card that has this code.
-pub fn update(code: Str, floor: Floor, name: Name) {
+// Puts another floor and name on this card. This is false if a tab that was frozen has missed a
+// change that rules it out.
+pub fn update(card: Listing, floor: Floor, name: Name) -> Bool {
   @stored = read_all()
-  card = find(code) else return add(floor, name)
-  @unsaved.update(card, floor, name, next_moment())
+  var after = copy @known
+  if not after.update(card, floor, name, next_moment()) { return false }
+  for code in [Design.of(floor).code(), card.code()] {
+    @unsaved.keep(after.get(code) else panic("an update keeps both floors"))
+  }
+
   save_waiting()
+  true
 }
 
 // A trip can't come back without its floor, which another tab may have removed or replaced.

@@ -222,23 +222,22 @@ test "an update leaves the old floor's stars and trip to it, for when it comes b
   expect shelf_of(tab)[1..] == if way == update { [] } else { ["Toys Par 4 ☆☆☆"] }
 }
 
-test "an update to another card's floor leaves one card, in its own place, with those stars" {
+test "a tab that has missed another's change to the shelf updates nothing" {
   tab = open_muted_tab()
   play_tea_floor(tab)
-  hurry(tab, "UUUU")
-  play_pair_floor(tab)
+  [tea] = tab.stored_keys(:local).filter(it => it.starts_with("shelf/")) else panic("no floor")
   tab.click("The Workshop")
-  start_from(tab, "Shelf: Tea")
   paint(tab, "robot", 1, 1)
-  tab.type("Name", "Toys")
-  tab.click("Play")
-  tab.click("The Workshop")
-  tab.click("Undo")
+  tab.click("Copy link")
+  friend = open_tab(copied_address(tab), browser: "friend")
+  [toys] = friend.stored_keys(:local) else panic("there isn't just one floor")
+  (key, text, cards) =
+    each<(Text, Text?, Int)>((tea, none, 0), (toys, friend.stored(:local, toys), 2))
+  tab.store(:local, key, text, is_heard: false)
+  tab.store(:unsent, key, text, is_heard: false)
   tab.click(update)
-  for _ in 0..2 {
-    expect shelf_of(tab) == ["Toys Par 4 ★★★", "Pair Par 3 ☆☆☆"]
-    tab.reload()
-  }
+  expect caption(tab) == if cards == 0 { ready } else { taken_by("Tea") }
+  expect shelf_of(tab).size == cards
 }
 
 test "Update is disabled while another card has the draft's floor, and the Workshop names that card" {
@@ -358,10 +357,11 @@ test "two tabs that play, update and remove at random have a plain model's shelf
     offered = cards.find_where(card => card.par == draft_card and card.par != par)
     expect card_on_offer(tab) == offered.map(at => cards[at].name)
     card = ModelCard { par, name }
-    if offered is some(at) and dice.below(3) > 0 {
+    is_taken = cards.any(other => other.par == par)
+    if offered is not none { expect tab.is_disabled(update) == is_taken }
+    if offered is some(at) and not is_taken and dice.below(3) > 0 {
       tab.click(update)
       cards[at] = card
-      cards.retain(other => other.par != par or other == card)
     } else {
       tab.click("Play")
       if cards.find_where(other => other.par == par) is some(at) {

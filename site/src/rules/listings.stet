@@ -202,16 +202,24 @@ pub fn Listings.shelving(self, news: Listing) -> Listing {
   if was_replaced { Listing { ..news, moved_at: news.added_at } } else { news }
 }
 
-// Keeps the two changes that put another floor and name on this card.
-pub fn Listings.update(edit self, card: Listing, floor: Floor, name: Name, now: Moment) {
+// Puts another floor and name on this card. That's refused if the card has left its floor or its
+// place, if a card has the new floor, or if a later update has moved either floor.
+pub fn Listings.update(edit self, card: Listing, floor: Floor, name: Name, now: Moment) -> Bool {
   spec code = Design.of(floor).code()
   spec is_latest = every _, it in old @by_code { it.named_at < now and it.moved_at < now }
-  claim if is_latest and code != card.code() {
+  claim if is_latest {
+    result
+      == ((old self).card(card.code())?.added_at == card.added_at and (old self).card(code) is none)
+  }
+
+  claim if result {
     @card(card.code()) is none
       and @card(code) is some(updated)
       and updated.floor == floor
-      and updated.name == name
+      and (updated.name == name or not is_latest)
       and updated.added_at == card.added_at
+  } else {
+    identical(self, old self)
   }
 
   claim every other: Text {
@@ -225,12 +233,18 @@ pub fn Listings.update(edit self, card: Listing, floor: Floor, name: Name, now: 
   }
 
   // No floor loses its best route, and none gets another's.
-  claim if (old self).get(card.code()) == card {
-    every any_code: Text { @get(any_code)?.best == (old self).get(any_code)?.best }
+  claim every any_code: Text { @get(any_code)?.best == (old self).get(any_code)?.best }
+
+  former = @card(card.code()) else return false
+  if former.added_at != card.added_at or former.moved_at >= now { return false }
+  news = Listing { floor, added_at: card.added_at, name, named_at: now, moved_at: now }
+  if @get(news.code()) is some(was) and (not was.is_replaced or was.moved_at >= now) {
+    return false
   }
 
-  @keep(Listing { floor, added_at: card.added_at, name, named_at: now, moved_at: now })
-  @keep(Listing { ..card, is_replaced: true, moved_at: now })
+  @keep(news)
+  @keep(Listing { ..former, is_replaced: true, moved_at: now })
+  true
 }
 
 spec fn Listings.card_count(self) -> Int { @by_code.values().count(it => not it.is_replaced) }

@@ -48,17 +48,19 @@ test "a floor that's added after the clock was put back is still the newest" {
 
 fn names(listings: Listings) -> List<Text> { listings.newest_first().map(it => Text(it.name)) }
 
-test "an update's changes give the same shelf in any order, even onto another card's floor" {
+test "an update's changes give the same shelf in any order, even onto a floor that's out of sight" {
   card = won(0, up, 3)
-  var unsaved = Listings()
-  unsaved.update(card, shop(1), "Updated", Moment.from_seconds(4))
+  hidden = Listing { ..won(1, [:down, :up], 1), is_replaced: true }
+  var after = Listings()
+  after.keep(card)
+  expect after.update(card, shop(1), "Updated", Moment.from_seconds(4))
   var changes: List<Listing> = [
     card,
-    won(1, [:down, :up], 1),
+    hidden,
     Listing.named(shop(2), "Between", Moment.from_seconds(2)),
   ]
-    + unsaved.newest_first()
-    + unsaved.replaced()
+    + after.newest_first()
+    + after.replaced()
 
   var listings = Listings()
   while not changes.is_empty() { listings.keep(changes.remove(each(0..changes.size))) }
@@ -72,7 +74,8 @@ test "an update's changes give the same shelf in any order, even onto another ca
 test "a replaced floor comes back at the top with its route, even if the clock was put back" {
   card = won(0, up, 1)
   var listings = Listings()
-  listings.update(card, shop(1), "Updated", Moment.from_seconds(100))
+  listings.keep(card)
+  expect listings.update(card, shop(1), "Updated", Moment.from_seconds(100))
   now = listings.next_moment(Moment.from_seconds(5))
   listings.keep(listings.shelving(Listing.named(shop(0), "Back", now)))
   expect names(listings) == ["Back", "Updated"] and listings.card(card.code())?.best == card.best

@@ -1,5 +1,6 @@
 .bench { padding: 0.8rem; border-radius: 0.8rem; background: var(--panel); }
 .caption.playable { background: #23663f; }
+.caption bdi { display: inline-block; max-width: 14em; overflow: hidden; text-overflow: ellipsis; vertical-align: bottom; white-space: nowrap; }
 
 .panel { gap: 0.8rem; }
 .panel h2 { font-size: 1.6rem; text-align: center; }

@@ -24,7 +24,12 @@ pub view Workshop() {
         <Board marked={if @verdict is :endless(ring) { ring } else { [] }}/>
       </div>
       <div class="caption" class.playable={@verdict is :playable(_)}>
-        <p role="status">{in_words(@verdict, draft.design)}</p>
+        <p role="status">
+          {in_words(@verdict, draft.design)}
+          if card_in_the_way() is some(other) {
+            " “"<bdi>{other.name}</bdi>"” has this floor, so Update is disabled."
+          }
+        </p>
       </div>
     </div>
     <aside class="panel">
@@ -91,15 +96,21 @@ fn play(made: MadeFloor) {
   draft.note_played()
 }
 
-fn update_and_play(card: Str, made: MadeFloor) {
-  game.update_and_play(card, made, draft.name)
+fn update_and_play(card: Listing, made: MadeFloor) {
+  if not saved_floors.update(card, made.floor, or_untitled(draft.name)) { return }
   draft.note_updated()
+  game.visit(:made(made))
 }
 
 // The draft's card, if that's on the shelf and has another floor.
 fn card_to_update() -> Listing? {
   code = try draft.card
   if code == draft.design.code() { none } else { saved_floors.find(code) }
+}
+
+// Another card that has the draft's floor, and so rules out the update that's on offer.
+fn card_in_the_way() -> Listing? {
+  if card_to_update() is none { none } else { saved_floors.find(draft.design.code()) }
 }
 
 view Onward(made: MadeFloor?) {
@@ -112,8 +123,8 @@ view Onward(made: MadeFloor?) {
         class="update"
         aria-label="Update and play"
         aria-describedby="card-name"
-        disabled={made is none}
-        on.click={update_and_play(card.code(), made else return)}
+        disabled={made is none or card_in_the_way() is not none}
+        on.click={update_and_play(card, made else return)}
       >
         <span>"Update and play"</span>
         <small id="card-name" dir="auto">{card.name}</small>
