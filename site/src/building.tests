@@ -1,5 +1,5 @@
 // Helpers for the tests of made floors. A square is its column and row, from 1, as in the ticket.
-import test_tabs { BrowserTab, css, in_row, role }
+import test_tabs { BrowserTab, TabStorageArea, css, in_row, role }
 import ./playing { open_muted_tab, text_of }
 
 pub fn open_workshop() -> BrowserTab {
@@ -92,3 +92,22 @@ pub fn remove_floor(tab: BrowserTab, name: Str) {
 }
 
 pub fn name_and_moves(tab: BrowserTab) -> Text { text_of(tab, ".panel h2, #moves") }
+
+// Fills Chromium's real storage, until there's room for about this many more characters. Unlike
+// `set_storage_full`, that still lets through any write which takes no more room.
+pub fn fill_storage(tab: BrowserTab, spare: Int) {
+  // The page's runtime has keys that a test can't see, and a prefix for those in `:unsent`.
+  var room = 5 * 1024 * 1024 - 150 - bulk - spare - "bulkrest".size
+  for (area, prefix_size) in [(TabStorageArea.local, 0), (TabStorageArea.unsent, 21)] {
+    for key in tab.stored_keys(area).filter(it => it != "bulk" and it != "rest") {
+      room -= prefix_size + key.size + (tab.stored(area, key) else "").utf16_size()
+    }
+  }
+
+  if not tab.stored_keys(:local).has("bulk") { tab.store(:local, "bulk", "x".repeat(bulk)) }
+  tab.store(:local, "rest", "x".repeat(room))
+}
+
+const bulk = 5_230_000
+
+pub fn make_room(tab: BrowserTab) { tab.store(:local, "rest", none) }
