@@ -1,9 +1,10 @@
 // Updates that there's no room to save.
-import test_tabs { BrowserTab, css }
+import test_tabs { BrowserTab, TabStorageArea, css, open_tab, wait }
 import ./building {
-  card_on_offer, fill_storage, make_room, paint, paint_nearer_teapots, play_tea_floor, shelf_of,
+  card_on_offer, copied_address, fill_storage, make_room, paint, paint_nearer_teapots,
+  play_tea_floor, remove_floor, shelf_of, start_from,
 }
-import ./playing { caption, open_muted_tab }
+import ./playing { caption, hurry, open_muted_tab }
 
 with test_tabs
 
@@ -38,4 +39,163 @@ test "Save again saves the update along with the draft's card" {
   expect shelf_of(tab) == ["Tea Par 2 ☆☆☆"] and card_on_offer(tab) is none
   paint(tab, "robot", 1, 1)
   expect card_on_offer(tab) == "Tea"
+}
+
+fn saved_shelf(tab: BrowserTab) -> List<Text?> {
+  [TabStorageArea.local, TabStorageArea.unsent].flat_map(
+    area => tab.stored_keys(area)
+      .filter(it => it.starts_with("shelf/"))
+      .map(it => tab.stored(area, it))
+  )
+}
+
+test "however little room there is, an update is all saved, or else nothing is" {
+  set_time_limit(120s)
+  (first, second) = (open_muted_tab(), open_tab("/"))
+  play_tea_floor(first)
+  (route, stars) = each(("", "☆☆☆"), ("UUUU", "★★★"))
+  hurry(first, route)
+  paint_nearer_teapots(first)
+  before = saved_shelf(first)
+  for spare in 0..=1500 by 100 {
+    fill_storage(first, spare)
+    first.click(update)
+    if not is_warned(first) { break }
+    expect saved_shelf(first) == before and shelf_of(second) == ["Tea Par 4 {stars}"]
+    first.reload()
+    expect card_on_offer(first) == "Tea"
+  }
+
+  first.reload()
+  for tab in [first, second] { expect shelf_of(tab) == ["Tea Par 2 ☆☆☆"] }
+  expect card_on_offer(first) is none
+  paint(first, "robot", 1, 1)
+  expect card_on_offer(first) == "Tea"
+}
+
+fn while_full(tab: BrowserTab, steps: fn()) {
+  tab.set_storage_full(true)
+  steps()
+  tab.set_storage_full(false)
+}
+
+// The card is "Tea" with par 4 in storage, and "Quick" with par 2 in this tab.
+fn open_with_unsaved_update() -> BrowserTab {
+  tab = open_muted_tab()
+  play_tea_floor(tab)
+  paint_nearer_teapots(tab)
+  tab.type("Name", "Quick")
+  while_full(tab, () => tab.click(update))
+  tab
+}
+
+// Changes the draft, so that Update names its card.
+fn card_of_draft(tab: BrowserTab, x: Int) -> Text? {
+  tab.click("The Workshop")
+  paint(tab, "coats", x, 1)
+  card_on_offer(tab)
+}
+
+// What the tab does next, with the shelf and the draft's card that it then has.
+table Sequel        | shelf: Str                        | card: Str {
+  nothing           | "Quick Par 2 ☆☆☆"                 | "Quick"
+  win               | "Quick Par 2 ★★★"                 | "Quick"
+  update_again      | "Quick Par 1 ☆☆☆"                 | "Quick"
+  update_back       | "Slow Par 4 ☆☆☆"                  | "Slow"
+  start_from_it     | "Quick Par 2 ☆☆☆"                 | "Quick"
+  play_the_original | "Slow Par 4 ☆☆☆, Quick Par 2 ☆☆☆" | "Slow"
+}
+
+test "whatever follows an unsaved update, a reload finds all of it or none, and the draft's card" {
+  set_time_limit(120s)
+  tab = open_with_unsaved_update()
+  sequel = each(Sequel.all)
+  if sequel == :win { while_full(tab, () => hurry(tab, "UU")) }
+  tab.click("The Workshop")
+  match sequel {
+    :nothing | :win => {}
+    :update_again => {
+      paint(tab, "Ava's entrance", 4, 7)
+      while_full(tab, () => tab.click(update))
+    }
+    :start_from_it => for choice in ["Blank", "Shelf: Quick"] { start_from(tab, choice) }
+    :update_back | :play_the_original => {
+      for _ in 0..2 { tab.click("Undo") }
+      tab.type("Name", "Slow")
+      while_full(tab, () => tab.click(if sequel == :update_back { update } else { "Play" }))
+    }
+  }
+
+  expect shelf_of(tab).join(", ") == sequel.shelf and card_of_draft(tab, 1) == sequel.card
+  if each(true, false) {
+    tab.click("Save again")
+    tab.reload()
+    expect shelf_of(tab).join(", ") == sequel.shelf and card_of_draft(tab, 2) == sequel.card
+  } else {
+    tab.reload()
+    expect shelf_of(tab) == ["Tea Par 4 ☆☆☆"] and card_of_draft(tab, 2) == "Tea"
+  }
+}
+
+test "removing a card whose update is unsaved takes it off the saved shelf too" {
+  tab = open_with_unsaved_update()
+  while_full(tab, () => remove_floor(tab, "Quick"))
+  expect not is_warned(tab)
+  tab.reload()
+  expect shelf_of(tab).is_empty()
+}
+
+// What another tab does, with the shelf and the draft's card that both then have.
+table Rival    | shelf: Str                       | card: Str {
+  same_update  | "Rival Par 2 ☆☆☆"                | "Rival"
+  other_update | "Rival Par 1 ☆☆☆"                | "Rival"
+  play         | "Rival Par 2 ☆☆☆, Tea Par 4 ☆☆☆" | "Rival"
+  link         | "Rival Par 2 ☆☆☆, Tea Par 4 ☆☆☆" | "Tea"
+  removal      | ""                               | ""
+}
+
+test "an unsaved update that another tab overtakes changes no card, in either tab" {
+  set_time_limit(120s)
+  (first, second) = (open_with_unsaved_update(), open_tab("/"))
+  has_won = each(false, true)
+  if has_won { while_full(first, () => hurry(first, "UU")) }
+  wait(1s)
+  expect card_on_offer(second) == "Tea"
+  second.type("Name", "Rival")
+
+  // As ever, a purchase that's unsaved would put back a floor that was removed.
+  rival = each(Rival.all.filter(it => not (has_won and it == :removal)))
+  match rival {
+    :same_update => second.click(update)
+    :other_update => {
+      paint(second, "Ava's entrance", 4, 7)
+      second.click(update)
+    }
+    :play => second.click("Play")
+    :link => {
+      second.click("Copy link")
+      second.visit(copied_address(second))
+    }
+    :removal => remove_floor(second, "Tea")
+  }
+
+  shelf = rival.shelf.replace("Par 2 ☆☆☆", if has_won { "Par 2 ★★★" } else { "Par 2 ☆☆☆" })
+  expect shelf_of(first).join(", ") == shelf
+  first.click("Save again")
+  expect not is_warned(first) and shelf_of(second).join(", ") == shelf
+  expect (card_of_draft(first, 1) else "") == rival.card
+}
+
+test "another tab's update leaves one card in a tab with an unsaved purchase, and keeps that" {
+  (first, second) = (open_muted_tab(), open_tab("/"))
+  play_tea_floor(first)
+  while_full(first, () => hurry(first, "UUUU"))
+  paint_nearer_teapots(second)
+  second.click(update)
+  expect shelf_of(first) == ["Tea Par 2 ☆☆☆"]
+  first.click("Save again")
+  second.click("The Workshop")
+  for _ in 0..2 { second.click("Undo") }
+  second.click(update)
+  expect shelf_of(second) == ["Tea Par 4 ★★★"]
 }
