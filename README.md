@@ -48,8 +48,9 @@ The Workshop, in the header, holds one draft. Choose a brush, and click, tap or 
 - **The shelf** has every made floor that was played or opened by link, with the one that was added last at the top. Floors with the same squares and entrance are one floor, under the name that the Workshop or a link last gave it. Removing one asks first, and forgets its route and trip. If another tab is still on that floor, the next change to its trip there puts the floor back, without the old route.
 - **"Update and play"** is offered, with the card's name, when the draft's card is on the shelf and its squares or entrance differ from the draft's. It puts the draft's very squares, entrance and name on that card, and opens the floor. The card keeps its place, shows the new floor's par, and is still the draft's card. "Play" keeps a variation beside the original, and painting, Undo and "Copy link" change no card.
 - **An update changes only the card that its button names, and never changes how many cards there are.** While another card has the draft's squares and entrance, Update is disabled, and the Workshop says so, with that card's name. A floor that's only kept out of sight has no card, so it's not in the way.
+- **An update is saved whole or not at all.** However little room there is, a reload finds it either done or not done, with one card, which is still the draft's card. Until it's saved, other tabs see it as not done, and whatever its tab does to the old floor or the new waits with it. If another tab meanwhile updates or removes that card, or gives the new floor a card, the waiting update is dropped.
 - **An update loses no route or trip, so it doesn't ask first.** The card shows its new floor's own stars. The old floor's best route and trip are kept out of sight, and come back if that floor does, by a link, "Play" or another update. Until then the page doesn't open on it. If another tab is still on the old floor, the next change to its trip there puts it back as a new card.
-- **The rules above for best routes and unfinished trips cover made floors,** and two tabs don't lose each other's floors. A floor, a name or an update that can't be saved stays in its tab, with a warning, just as a purchase does. It's saved with that tab's next purchase or floor, or by "Save again". A saved floor that's damaged is left out, and costs no other.
+- **The rules above for best routes and unfinished trips cover made floors,** and two tabs don't lose each other's floors. A floor, a name or an update that can't be saved stays in its tab, with a warning, just as a purchase does. It's saved with that tab's next purchase or floor, or by "Save again". If another tab updates a card meanwhile, an unsaved purchase on its old floor is kept out of sight. A saved floor that's damaged is left out, and costs no other.
 - **Stars, routes and trips belong only to the floor that they were played on.** Nothing that's done with one floor changes another's.
 - **A link gives back the very floor and name that were shared,** even if its card has since been updated, and holds no route. Opening it shows that floor, and leaves the draft alone. Once the player goes to another floor or screen, the link leaves the address. If the browser won't copy a link, it's shown to be copied by hand.
 - **A link that's cut short or unreadable, or whose floor would get no par,** brings a message, and adds nothing. Anything after a `#` in the address is taken for a link.
@@ -58,7 +59,7 @@ The Workshop, in the header, holds one draft. Choose a brush, and click, tap or 
 
 - Two tabs that buy within milliseconds of each other may lose one purchase.
 - The best routes are saved twice. If neither copy can be read, the page shows no progress and no message, and the next purchase sets the unreadable text aside under another key.
-- Unfinished trips and the draft may not outlast a crash of the browser, and a floor that was removed or replaced just before one may come back.
+- Unfinished trips and the draft may not outlast a crash of the browser, and a floor that was removed or replaced just before one may come back, so a crash can half undo an update.
 - Each made floor is saved twice too, with its route. If neither copy can be read, it's left out with no message, and playing it again saves over them.
 - The shelf works out every par as it opens, which takes about a second and a half for 200 floors.
 - A replaced floor's route and trip stay in storage until that floor is brought back and removed. With 200 cards an update takes about 80 ms, and about 300 ms if 1,000 replaced floors also have routes.
@@ -109,6 +110,7 @@ The claims are in site/src/rules and replay/tape.stet, apart from those on stora
 - The Workshop: strokes by mouse, finger and keys, Undo, names, and the draft through a reload and in two tabs.
 - That the browser keeps made floors through a reload, in two tabs, after damage to either copy and when storage is full; that the newer of two equal routes is kept; that removing one forgets its route and trip; and when a link is opened and leaves the address.
 - Which card the draft has, when "Update and play" is offered, and that an update holds through a reload, in two tabs and when storage is full; that the old floor's route and trip come back with it, and its link still opens it. Two tabs that play, update and remove at random are compared with a plain model.
+- That an update is saved whole or not at all, in Chromium's real storage with more and more room, and what becomes of a waiting update when its own tab or another changes the card.
 - That the Workshop and shelf fit 390 by 800, even when the draft's card has a long name, and the store 844 by 390.
 - Which notes are chosen. No test hears them.
 

@@ -4,9 +4,11 @@ import page { StorageArea }
 import storage
 import widgets/toasts
 import ./rules/bag { Purchase }
+import ./rules/changes { Change, Changed }
 import ./rules/design { Design, Name }
 import ./rules/floor { Floor }
 import ./rules/listings { Listing, Listings }
+import ./workshop/draft
 
 const prefix = "shelf/"
 const areas: [StorageArea] = [:local, :unsent]
@@ -14,10 +16,11 @@ const areas: [StorageArea] = [:local, :unsent]
 var stored = read_all()
 
 // This tab's changes that both copies don't have yet.
-var unsaved = Listings()
+var unsaved = List<Change>()
 
 live other_tabs = storage.watch(prefix, on.outside_change: @stored = read_all())
-live known = @stored.joined(@unsaved)
+pub live changed = Changed(@stored, @unsaved)
+live known = @changed.listings
 
 pub live listings = @known.newest_first()
 
@@ -46,20 +49,17 @@ pub fn add(floor: Floor, name: Name) {
 // change that rules it out.
 pub fn update(card: Listing, floor: Floor, name: Name) -> Bool {
   @stored = read_all()
-  var after = copy @known
-  if not after.update(card, floor, name, next_moment()) { return false }
-  for code in [Design.of(floor).code(), card.code()] {
-    @unsaved.keep(after.get(code) else panic("an update keeps both floors"))
-  }
-
-  save_waiting()
+  if find(card.code())?.added_at != card.added_at { return false }
+  if find(Design.of(floor).code()) is not none { return false }
+  make(:update(card, floor, name, next_moment()))
   true
 }
 
 // A trip can't come back without its floor, which another tab may have removed or replaced.
 pub fn keep_for_trip(floor: Floor, name: Name) {
-  if @stored.card(Design.of(floor).code()) is not none { return }
-  shelve(Listing.played(floor, name, next_moment()))
+  code = Design.of(floor).code()
+  if @stored.card(code) is not none { return }
+  if find(code) is none { shelve(Listing.played(floor, name, next_moment())) } else { save_waiting() }
 }
 
 pub fn record(purchase: Purchase, name: Name) {
@@ -67,38 +67,64 @@ pub fn record(purchase: Purchase, name: Name) {
   shelve(Listing.won(purchase, name, next_moment()))
 }
 
-fn shelve(news: Listing) {
-  @unsaved.keep(@known.shelving(news))
-  save_waiting()
-}
+fn shelve(news: Listing) { make(:shelve(@known.shelving(news), find(news.code())?.added_at)) }
 
 pub fn remove(code: Str) {
+  if updated_floors().has(code) { return make(:remove(find(code) else return)) }
   _ = put(code, none)
-  @unsaved.remove(code)
+  @unsaved.retain(change => not change.codes().has(code))
   @stored = read_all()
+}
+
+fn make(change: Change) {
+  @unsaved.push(change)
+  save_waiting()
 }
 
 fn next_moment() -> Moment { @known.next_moment(Clock.now()) }
 
+// The old and new floors of the updates that are waiting. No change to one is saved by itself.
+fn updated_floors() -> List<Text> {
+  @unsaved.filter(change => change is :update(..)).flat_map(change => change.codes())
+}
+
 // Each copy also gets any floor or route that it had lost.
 pub fn save_waiting() {
   if @unsaved.is_empty() { return }
-  all = read_all().joined(@unsaved)
-
-  // A card's old floor stays until its new one is saved, or a reload would find neither.
-  if save_each(all.newest_first()) { _ = save_each(all.replaced()) }
   @stored = read_all()
+  together = updated_floors()
+  are_updates_saved = not together.is_empty() and save_together(together)
+  var saved = if are_updates_saved { Set.of(together) } else { Set<Text>() }
+  for listing in @listings + @known.replaced() {
+    code = listing.code()
+    if not together.has(code) and put(code, listing.text_to_keep()) { saved.add(code) }
+  }
+
+  card = draft.card
+  @unsaved.retain(change => not change.codes().all(code => saved.has(code)))
+  @stored = read_all()
+  if are_updates_saved { draft.set_card(card) }
 }
 
-// This is true if they were all saved.
-fn save_each(some_listings: [Listing]) -> Bool {
-  var is_saved = true
-  for listing in some_listings {
-    code = listing.code()
-    if put(code, listing.text_to_keep()) { @unsaved.remove(code) } else { is_saved = false }
+// Saves all of these floors, or else leaves them all as they were. The draft has to be saved first,
+// so that giving it the card's new code will take no more room.
+fn save_together(codes: [Text]) -> Bool {
+  // A crash partway through should leave a card too many, and not one too few.
+  cards_first = codes.sorted_by(code => find(code) is none)
+  is_saved = codes.all(code => reserve(code))
+    and (not @changed.has_updated_card() or draft.save_again())
+    and cards_first.all(code => put(code, @known.get(code)?.text_to_keep()))
+  if not is_saved {
+    for code in codes { _ = put(code, @stored.get(code)?.text_to_keep()) }
   }
 
   is_saved
+}
+
+// Takes the room for a floor's new text by adding spaces to its old one, which no tab can notice.
+fn reserve(code: Str) -> Bool {
+  text = @known.get(code)?.text_to_keep() else return true
+  put(code, (@stored.get(code)?.text_to_keep() else "").pad_end(text.size))
 }
 
 // This is true if both copies now have the text.

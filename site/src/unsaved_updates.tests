@@ -137,6 +137,23 @@ test "whatever follows an unsaved update, a reload finds all of it or none, and 
   }
 }
 
+test "an update that's saved late brings a draft that couldn't be saved either" {
+  set_time_limit(120s)
+  tab = open_muted_tab()
+  play_tea_floor(tab)
+  fill_storage(tab, 0)
+  tab.click("The Workshop")
+  name = "👨‍👩‍👧‍👦".repeat(24)
+  tab.paste("Name", name)
+  paint_nearer_teapots(tab)
+  tab.click(update)
+  make_room(tab)
+  tab.click("Save again")
+  tab.reload()
+  expect card_on_offer(tab) is none and caption(tab).starts_with("Par is 2.")
+  expect tab.value("Name") != "Tea" and card_of_draft(tab, 1) == tab.value("Name")
+}
+
 test "removing a card whose update is unsaved takes it off the saved shelf too" {
   tab = open_with_unsaved_update()
   while_full(tab, () => remove_floor(tab, "Quick"))
@@ -195,7 +212,7 @@ test "another tab's update leaves one card in a tab with an unsaved purchase, an
   expect shelf_of(first) == ["Tea Par 2 ☆☆☆"]
   first.click("Save again")
   second.click("The Workshop")
-  for _ in 0..2 { second.click("Undo") }
+  second.click("Undo")
   second.click(update)
   expect shelf_of(second) == ["Tea Par 4 ★★★"]
 }

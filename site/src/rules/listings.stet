@@ -1,5 +1,5 @@
 // The made floors that a player has. Every change is a listing that's joined to the one that was
-// there, so two copies, or a tab's unsaved changes, can be put together in any order.
+// there, so two copies can be put together in any order.
 import json { Json }
 import ./bag { Purchase }
 import ./design { Design, Name }
@@ -147,8 +147,6 @@ pub type Listings { by_code: Map<Text, Listing> = Map() }
 
 pub fn Listings.new() -> Listings { Listings {} }
 
-pub fn Listings.is_empty(self) -> Bool { @by_code.is_empty() }
-
 pub fn Listings.get(self, code: Str) -> Listing? {
   claim if result is some(listing) { listing.code() == code }
 
@@ -200,6 +198,14 @@ spec fn is_no_worse(now: Listing, was: Listing) -> Bool {
 pub fn Listings.shelving(self, news: Listing) -> Listing {
   was_replaced = @get(news.code())?.is_replaced else false
   if was_replaced { Listing { ..news, moved_at: news.added_at } } else { news }
+}
+
+// Keeps a change that was made to the card in this place. If an update has given that card another
+// floor since, the change is kept out of sight, and doesn't make a second card.
+pub fn Listings.keep_for_card(edit self, news: Listing, place: Moment?) {
+  has_moved_on = @card(news.code()) is none
+    and @by_code.any((_, it) => not it.is_replaced and it.added_at == place)
+  @keep(if has_moved_on { Listing { ..news, is_replaced: true } } else { news })
 }
 
 // Puts another floor and name on this card. That's refused if the card has left its floor or its
@@ -254,12 +260,6 @@ pub fn Listings.remove(edit self, code: Str) {
   claim every other: Text { other == code or @get(other) == (old self).get(other) }
 
   _ = @by_code.swap_remove(code)
-}
-
-pub fn Listings.joined(self, others: Listings) -> Listings {
-  var all = self
-  for _, listing in others.by_code { all.keep(listing) }
-  all
 }
 
 pub fn Listings.replaced(self) -> List<Listing> { @by_code.values().filter(it => it.is_replaced) }

@@ -4,6 +4,7 @@ import storage
 import extra/undo
 import ../rules/design { Brush, Design, Name, name_from }
 import ../rules/grid { Cell }
+import ../saved_floors
 
 data SavedDraft { code: Text, name: Text, card: Text? = none }
 SavedDraft is Json
@@ -11,14 +12,22 @@ SavedDraft is Json
 live saved = storage.slot(
   "draft",
   SavedDraft { code: Design.blank().code(), name: "" },
-  on.outside_change: forget_steps(),
+  on.outside_change: forget_own_work(),
 )
 
 pub live design = Design.from_code(@saved.value.code) else Design.blank()
 pub live name = name_from(@saved.value.name)
 
-// The code of the floor that's on the draft's card, which may no longer be on the shelf.
-pub live card = @saved.value.card
+// The code of the floor that's on the draft's card, which may no longer be on the shelf. What's saved
+// is the code that the card has in storage, since an update may be waiting in this tab.
+pub live card: Text? = if @new_card is none {
+  @saved.value.card.map(code => saved_floors.changed.code_after(code))
+} else {
+  @new_card
+}
+
+// If such an update's old floor is played again, the saved code would lead to the wrong card.
+var new_card: Text? = none
 
 pub var brush = Brush.tile(:counter)
 pub var mirrors = true
@@ -34,11 +43,25 @@ var before_stroke: Design? = none
 pub live can_undo = @steps.can_undo() or (@before_stroke is some(before) and before != @design)
 
 pub fn save(next: Design, next_name: Name, next_card: Text?) {
-  @saved.set(SavedDraft { code: next.code(), name: next_name, card: next_card })
+  stored_card = next_card.map(code => saved_floors.changed.code_before(code))
+  @new_card = none
+  @saved.set(SavedDraft { code: next.code(), name: next_name, card: stored_card })
+  if @card != next_card { @new_card = next_card }
+}
+
+// This is true if storage now has the draft as it is here.
+pub fn save_again() -> Bool {
+  if @saved.has_failed { save(@design, @name, @card) } else { @saved.read_again() }
+  not @saved.has_failed
+}
+
+pub fn set_card(code: Text?) {
+  if @card != code or @new_card is not none { save(@design, @name, code) }
 }
 
 // Otherwise Undo would erase another tab's work.
-fn forget_steps() {
+fn forget_own_work() {
+  @new_card = none
   @steps.clear()
   @before_stroke = none
 }
@@ -91,22 +114,16 @@ pub fn take_back() {
   }
 }
 
-// From now on, the draft's card is the one that has its floor.
-pub fn note_played() {
-  if @card != @design.code() { save(@design, @name, @design.code()) }
-}
-
 // An update changes the code of the draft's card, so the steps that bring that card back follow it.
-pub fn note_updated() {
+pub fn note_updated(from: Str, to: Text) {
   var latest_first = List<Step>(), step = Step.stroke(@design)
   while @steps.undo(edit step) {
     latest_first.push(match step {
-      :start(before, old_name, old_card) if old_card == @card =>
-        :start(before, old_name, @design.code())
+      :start(before, old_name, old_card) if old_card == from => :start(before, old_name, to)
       else => step
     })
   }
 
   for it in reverse latest_first { @steps.record(it) }
-  note_played()
+  if @new_card == from { set_card(to) }
 }

@@ -93,12 +93,12 @@ view Brushes() {
 
 fn play(made: MadeFloor) {
   game.play(made, draft.name)
-  draft.note_played()
+  draft.set_card(draft.design.code())
 }
 
 fn update_and_play(card: Listing, made: MadeFloor) {
   if not saved_floors.update(card, made.floor, or_untitled(draft.name)) { return }
-  draft.note_updated()
+  draft.note_updated(card.code(), Design.of(made.floor).code())
   game.visit(:made(made))
 }
 
