@@ -26,6 +26,7 @@ Par is the fewest moves that a floor can take, and earns three stars. Up to half
 - **Each twin comes in on a square of their own.** A plan is refused if its entrance is on the middle column, or is opposite a counter, a display or a walkway.
 - **Undo takes back one whole move, and saving never loses or worsens a best route.** Of two routes that are as short, the newer is kept.
 - **A purchase that can't be saved stays in its tab** while that's open, with its stars and tape. The player is warned, and it's saved along with that tab's next purchase.
+- **A replay or a floor opens with its whole picture in sight,** however it's opened, on phones from 320 by 568 upright and 667 by 375 sideways. Every screen opens at its top, and the buttons may need scrolling. After a purchase, Enter leads on.
 - **Undo takes back a Restart.** When a floor's trip has no moves, Undo brings back, whole, the unfinished trip that the floor's last Restart threw away. That takes a fresh press, so a held key stops at no moves. A Restart with no moves changes nothing. The thrown-away trip is forgotten once it's brought back, at a purchase on that floor, and at a reload.
 - **An unfinished trip outlasts a reload,** even if it ended in a meeting. One that was restarted, or ended in a purchase, doesn't come back. The page opens on the floor whose trip was changed last, if that trip is unfinished and has a move, and otherwise on the first floor with no stars, or floor 1. Clearing away a purchase to try again doesn't count as a change.
 - **One tab never changes the trips of another that's open.** After a reload, each floor has the trip that was changed last, in whichever tab.
@@ -63,7 +64,7 @@ The Workshop, in the header, holds one draft. Choose a brush, and click, tap or 
 - Each made floor is saved twice too, with its route. If neither copy can be read, it's left out with no message, and playing it again saves over them.
 - The shelf works out every par as it opens, which takes about a second and a half for 200 floors.
 - A replaced floor's route and trip stay in storage until that floor is brought back and removed. With 200 cards an update takes about 80 ms, and about 300 ms if 1,000 replaced floors also have routes.
-- A card's name that's too wide for the "Update and play" button, or for the Workshop's caption, ends in "…".
+- A card's name that's too wide for the "Update and play" button, the Workshop's caption or the replay's monitor ends in "…".
 - On a phone that's on its side, the store leaves out its legend and the story. Both are in the help.
 
 ## What's proved
@@ -112,6 +113,7 @@ The claims are in site/src/rules and replay/tape.stet, apart from those on stora
 - Which card the draft has, when "Update and play" is offered, and that an update holds through a reload, in two tabs and when storage is full; that the old floor's route and trip come back with it, and its link still opens it. Two tabs that play, update and remove at random are compared with a plain model.
 - That an update is saved whole or not at all, in Chromium's real storage with more and more room, and what becomes of a waiting update when its own tab or another changes the card.
 - That the Workshop and shelf fit 390 by 800, even when the draft's card has a long name, and the store 844 by 390.
+- That a floor or a replay opens in sight, by each way of opening one on three phones, and that both pictures fit 44 sizes. The phones are emulated.
 - Which notes are chosen. No test hears them.
 
 ## The code

@@ -1,4 +1,5 @@
 import icons { Icon }
+import router
 import widgets/dialog
 import widgets/shortcuts
 import widgets/toasts
@@ -60,11 +61,19 @@ fn press(event: KeyEvent) {
   }
 }
 
-// A made floor may have been chosen from far down the shelf.
+// Whatever opened a screen may have been far down the last one, and its picture is at the top.
 task show_from_the_top {
-  restart on game.screen
+  restart on game.screen, game.visits
 
-  if game.venue is :made(_) { Window.scroll_into_view("top") }
+  Window.scroll("html", 0, 0)
+}
+
+// After a reload, Back or Forward, the runtime takes a frame to scroll to where the page last was.
+task stay_at_the_top {
+  restart on router.url
+
+  for _ in 0..2 { _ = await Window.next_frame() }
+  Window.scroll("html", 0, 0)
 }
 
 view Page() {

@@ -19,6 +19,9 @@ pub type Screen = store | replay(Purchase) | birthday | workshop | shelf
 
 pub var screen = Screen.store
 
+// A visit opens its floor anew, even if that's already on the screen.
+pub var visits = 0
+
 pub var venue: Venue = saved_trips.floor_to_resume() else usual_floor()
 
 fn usual_floor() -> Venue { :numbered(progress.first_unfinished_floor() else 1) }
@@ -87,6 +90,7 @@ fn show(place: Venue, next: Screen) {
 
 // Goes back to this floor's trip, or begins another if that one has ended in a purchase.
 pub fn visit(place: Venue) {
+  @visits += 1
   show(place, :store)
   if @purchase is not none { restart() }
 }

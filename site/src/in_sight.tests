@@ -97,6 +97,7 @@ test "every way to open a floor or a replay shows all of it, however far the pag
     ("To the shelf, Watch", tape),
     ("The shelf, Copy link, Play", store),
     ("link", store),
+    ("forward", store),
     ("repaint, Update and play", store),
   ] {
     for step in steps.split_text(", ") { phone.take_step(step) }
@@ -120,6 +121,13 @@ fn Phone.take_step(self, step: Str) {
     ("reload", _) => {
       @scroll_down()
       @tab.reload()
+      wait(300ms)
+    }
+    ("forward", _) => {
+      @scroll_down()
+      @tab.back()
+      @tab.forward()
+      wait(300ms)
     }
     ("link", _) => {
       @scroll_down()

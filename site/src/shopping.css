@@ -1,6 +1,9 @@
 .caption.meeting { background: #7c2a2e; }
 .caption.sold { background: #23663f; }
 
+/* In a low window, the store gives up some width so that it fits under the header. */
+.stage { justify-self: center; width: min(100%, max(19rem, (100dvh - 7.6rem) * 1.567)); }
+
 .wishes {
   margin: 0;
   padding: 0.5rem 0.75rem;

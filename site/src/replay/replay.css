@@ -1,3 +1,6 @@
+/* In a low window, the monitor gives up some width so that it fits under the header. */
+.stage { grid-template-columns: minmax(0, 1fr); justify-self: center; width: min(100%, max(19rem, (100dvh - 9.6rem) * 1.68)); }
+
 .monitor {
   position: relative;
   overflow: hidden;
@@ -18,13 +21,16 @@
 
 .monitor p {
   display: flex;
+  gap: 1em;
   justify-content: space-between;
   padding-inline: 1.2%;
   color: #a8cbe4;
   font: 0.8rem / 1.4 ui-monospace, monospace;
   text-transform: uppercase;
+  white-space: nowrap;
 }
 
+.recording { overflow: hidden; text-overflow: ellipsis; }
 .recording::before { content: "● "; color: #ff5a4d; }
 
 .transport { flex: none; width: 6.5rem; }
@@ -67,6 +73,22 @@ li b {
 @keyframes switch-on { from { scale: 1 0.02; filter: brightness(3); } }
 
 @media (max-width: 760px) {
+  .incidents { flex: none; min-height: 0; }
+  .onward { order: -1; }
+}
+
+/* On a phone that's on its side, the monitor stays in sight, and the rest scrolls at its right. */
+@media (orientation: landscape) and (min-width: 640px) and (max-height: 500px) {
+  .screen {
+    grid-template: "monitor transport" auto "monitor panel" 1fr
+      / min((100dvh - 5.4rem) * 1.68, 100vw - 17rem) minmax(0, 1fr);
+    gap: 0.3rem 0.5rem;
+  }
+
+  .stage { display: contents; }
+  .monitor { grid-area: monitor; position: sticky; top: 0.3rem; align-self: start; }
+  .caption { grid-area: transport; gap: 0.5rem; min-height: 0; padding: 0.3rem 0.6rem; }
+  .panel { grid-area: panel; gap: 0.6rem; padding: 0.6rem; }
   .incidents { flex: none; min-height: 0; }
   .onward { order: -1; }
 }
