@@ -97,6 +97,22 @@ test "a held Z stops at no moves, and a fresh one brings back the trip that was 
   expect tab.is_disabled("Undo")
 }
 
+fn hold(tab: BrowserTab, key: Str, repeats: Int) {
+  tab.key_down(key)
+  for _ in 0..repeats { tab.key_repeat(key) }
+  tab.key_up(key)
+}
+
+test "a Z that brings back a trip does no more while it's held, and the next one undoes" {
+  tab = open_muted_tab()
+  play_on(tab, 3, "UUUR")
+  tab.press("r")
+  hold(tab, "z", 6)
+  expect text_of(tab, "#moves") == "4"
+  hold(tab, "z", 2)
+  expect text_of(tab, "#moves") == "1"
+}
+
 test "Undo brings back just the last Restart's trip, once, on its own floor, meeting and all" {
   tab = open_muted_tab()
   for route in ["UUU", "DR"] {
