@@ -113,6 +113,35 @@ test "a Z that brings back a trip does no more while it's held, and the next one
   expect text_of(tab, "#moves") == "1"
 }
 
+// DR ends in a meeting, whose button takes the focus when the trip comes back.
+test "a trip that's brought back stays whole, whichever key is being held" {
+  set_time_limit(120s)
+  (route, way) = (each("DD", "DR"), each("z", "enter", "click"))
+  tab = open_muted_tab()
+  for key in ["z", "enter", "r", "h", "down", "s"].filter(it => way == "click" or it == way) {
+    play_on(tab, 1, route)
+    tab.press("r")
+    if way == "click" {
+      go_to_floor(tab, 2)
+      tab.key_down(key)
+      go_to_floor(tab, 1)
+      tab.click("Undo")
+    } else {
+      tab.focus("Undo")
+      tab.key_down(key)
+    }
+
+    for _ in 0..3 {
+      tab.key_repeat(key)
+      tab.press("x")
+    }
+
+    tab.key_up(key)
+    expect (key, text_of(tab, "#moves")) == (key, "2")
+    tab.press("r")
+  }
+}
+
 test "Undo brings back just the last Restart's trip, once, on its own floor, meeting and all" {
   tab = open_muted_tab()
   for route in ["UUU", "DR"] {
