@@ -27,7 +27,7 @@ Par is the fewest moves that a floor can take, and earns three stars. Up to half
 - **Undo takes back one whole move, and saving never loses or worsens a best route.** Of two routes that are as short, the newer is kept.
 - **A purchase that can't be saved stays in its tab** while that's open, with its stars and tape. The player is warned, and it's saved along with that tab's next purchase.
 - **A replay or a floor opens with its whole picture in sight,** however it's opened, on phones from 320 by 568 upright and 667 by 375 sideways. Every screen opens at its top, and the buttons may need scrolling. After a purchase, Enter leads on.
-- **Undo takes back a Restart.** When a floor's trip has no moves, Undo brings back, whole, the unfinished trip that the floor's last Restart threw away. That takes a fresh press, so a held key stops at no moves. A Restart with no moves changes nothing. The thrown-away trip is forgotten once it's brought back, at a purchase on that floor, and at a reload.
+- **Undo takes back a Restart.** When a floor's trip has no moves, Undo brings back, whole, the unfinished trip that the floor's last Restart threw away. That takes a fresh press, so a held key stops at no moves. The trip then stays whole until something is pressed again: a key that's already down does no more, however long it's held. A Restart with no moves changes nothing. The thrown-away trip is forgotten once it's brought back, at a purchase on that floor, and at a reload.
 - **An unfinished trip outlasts a reload,** even if it ended in a meeting. One that was restarted, or ended in a purchase, doesn't come back. The page opens on the floor whose trip was changed last, if that trip is unfinished and has a move, and otherwise on the first floor with no stars, or floor 1. Clearing away a purchase to try again doesn't count as a change.
 - **One tab never changes the trips of another that's open.** After a reload, each floor has the trip that was changed last, in whichever tab.
 - **A trip that comes back is the very trip that was played, on its own floor.** So if its saved text can't be read or played, or its last change couldn't be saved, a reload leaves that floor at its start. Play goes on with no warning when a trip can't be saved.
@@ -101,7 +101,7 @@ The claims are in site/src/rules and replay/tape.stet, apart from those on stora
 - That a route saved on each of the twelve floors by an earlier version still earns its stars.
 - That the search comes to an end, and that every slide and ride on the twelve floors ends by itself.
 - That a plan's characters become the right squares, and that up, down, left and right point the right ways.
-- The page: that each key, button and swipe calls the right rule, that a pinch doesn't steer, that a held key doesn't take back a Restart, that the tape is told to hold at each near miss, the captions, that no near miss's number is covered at the end of its tape, and the main figures and drawings of the store, the replay and the birthday. Following the hints finishes all twelve floors in par.
+- The page: that each key, button and swipe calls the right rule, that a pinch doesn't steer, that a held key neither takes back a Restart nor changes the trip that's brought back, that the tape is told to hold at each near miss, the captions, that no near miss's number is covered at the end of its tape, and the main figures and drawings of the store, the replay and the birthday. Following the hints finishes all twelve floors in par.
 - That the page's trip and its tape are of the floor that it names, and that the picture is never ahead of the trip. The page's tests check those after every event.
 - That an unfinished trip changes only by a move, Undo or Restart in its own store, wherever else the player goes.
 - That the page saves a trip just when it changes, reads the trips only as it opens, and opens on the right floor. Two tabs that play and reload at random are compared with a plain model.

@@ -47,7 +47,16 @@ live commands = [
 var listener = shortcuts.Listener()
 var shows_help = false
 
+// A key that's down when Undo brings back a trip does no more until it's pressed again.
+var comebacks_at_press = Map<Text, Int>()
+
 fn press(event: KeyEvent) {
+  key = event.key.lower_ascii()
+  if not event.repeat { @comebacks_at_press[key] = game.comebacks }
+  if @comebacks_at_press.get(key) is some(before) and before < game.comebacks {
+    return event.prevent_default()
+  }
+
   if game.screen == :workshop and @listener.press(event, @commands) == :undo { draft.take_back() }
   if not game.is_trip_showing { return }
   match @listener.press(event, @commands) {

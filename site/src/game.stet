@@ -51,6 +51,9 @@ tested claim 0.0 <= @time <= F64(@trip.last_tick())
 // A tape is shown under its own floor's name.
 tested claim if @screen is :replay(bought) { bought.venue == @venue }
 
+// How many trips Undo has brought back.
+pub var comebacks = 0
+
 pub var shows_differences = false
 
 // A hint is kept with the trip that it was given for, and only shows while that's the trip.
@@ -155,6 +158,7 @@ pub fn undo() {
   was_at_start = @moves == 0
   @screen = :store
   change(it => it.undo())
+  if was_at_start and @moves > 0 { @comebacks += 1 }
 
   // A trip that's brought back isn't walked all over again.
   if was_at_start or not @is_moving { @time = F64(@trip.last_tick()) }
