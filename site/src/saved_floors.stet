@@ -59,7 +59,11 @@ pub fn update(card: Listing, floor: Floor, name: Name) -> Bool {
 pub fn keep_for_trip(floor: Floor, name: Name) {
   code = Design.of(floor).code()
   if @stored.card(code) is not none { return }
-  if find(code) is none { shelve(Listing.played(floor, name, next_moment())) } else { save_waiting() }
+  if find(code) is none {
+    shelve(Listing.played(floor, name, next_moment()))
+  } else {
+    save_waiting()
+  }
 }
 
 pub fn record(purchase: Purchase, name: Name) {
@@ -67,7 +71,9 @@ pub fn record(purchase: Purchase, name: Name) {
   shelve(Listing.won(purchase, name, next_moment()))
 }
 
-fn shelve(news: Listing) { make(:shelve(@known.shelving(news), find(news.code())?.added_at)) }
+fn shelve(news: Listing) {
+  make(:shelve(@known.shelving(news), find(news.code())?.added_at))
+}
 
 pub fn remove(code: Str) {
   if updated_floors().has(code) { return make(:remove(find(code) else return)) }

@@ -18,8 +18,8 @@ live saved = storage.slot(
 pub live design = Design.from_code(@saved.value.code) else Design.blank()
 pub live name = name_from(@saved.value.name)
 
-// The code of the floor that's on the draft's card, which may no longer be on the shelf. What's saved
-// is the code that the card has in storage, since an update may be waiting in this tab.
+// The code of the floor that's on the draft's card, which may no longer be on the shelf. What's
+// saved is the code that the card has in storage, since an update may be waiting in this tab.
 pub live card: Text? = if @new_card is none {
   @saved.value.card.map(code => saved_floors.changed.code_after(code))
 } else {
