@@ -7,7 +7,11 @@ import ./grid { Cell, Column, Row, columns, rows }
 
 pub const longest_name = 24
 
-pub type Name = Text where unicode.grapheme_count(it) <= longest_name
+// One character can have any number of accents, and a browser takes very long to draw thousands.
+pub const most_code_points = 500
+
+pub type Name = Text
+  where it.char_count() <= most_code_points and unicode.grapheme_count(it) <= longest_name
 
 // As much of this text as a name has room for.
 pub fn name_from(text: Str) -> Name { unicode.first_graphemes(text, longest_name) }

@@ -31,6 +31,13 @@ test "a name has 24 characters at most, however many bytes they take" {
   expect name_from(letter.repeat(each(24, 25))) == letter.repeat(24)
 }
 
+test "a name keeps as many whole characters as fit in 500 code points" (accents: List<u8>) {
+  characters = accents.map(count => "🎁" + "\u{301}".repeat(count))
+  var kept = copy characters
+  while kept.size > 24 or kept.sum(it => it.char_count()) > 500 { _ = kept.pop() }
+  expect name_from(characters.join("")) == kept.join("")
+}
+
 expect or_untitled("") == "Untitled" and or_untitled(" \u{a0}") == "Untitled"
 expect or_untitled(" Tea ") == " Tea "
 
