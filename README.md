@@ -42,7 +42,7 @@ The Workshop, in the header, holds one draft. Choose a brush, and click, tap or 
 - **The entrance brush** moves the entrance, and makes its new square carpet. It changes no other square, even with Mirror on or in a drag. Other brushes skip the entrance.
 - **Mirror** also paints the mirror square, with left and right walkways swapped. On the middle column, the brush paints just what it shows.
 - **Undo in the Workshop** takes back one stroke or "Start from", and never a move. One that changed nothing doesn't count. Undoing a stroke leaves the name alone. The steps are forgotten at a reload, and when another tab changes the draft or its card.
-- **A name** is any text of up to 24 characters, counted as a reader would, so an emoji is one. A blank one is "Untitled".
+- **A name** is any text of up to 24 characters, counted as a reader would, so an emoji is one, and of up to 500 Unicode code points. One that's typed, pasted or already saved keeps as many whole characters as fit, and its card keeps its floor and stars. A link whose name has more is unreadable. A blank one is "Untitled".
 - **The verdict** is always the present draft's. It's the first of these that applies: the entrance is refused; there are more than three kinds of gift; no kind is on two squares; a ride would go round for ever, even out of reach; it can't be won; or its par. An endless ride's own squares are marked, and not those that only lead into it. "Play", "Update and play" and "Copy link" need a par.
 - **Every floor that can be played can be won, and its par is the fewest moves,** wherever it came from. No link or saved text holds a par.
 - **A made floor plays like the twelve.** Its wish list has the kinds that are on two squares or more, and its replay leads on to the shelf. The birthday counts only the twelve, and a copy of one of them is a floor of its own.
@@ -65,6 +65,9 @@ The Workshop, in the header, holds one draft. Choose a brush, and click, tap or 
 - The shelf works out every par as it opens, which takes about a second and a half for 200 floors.
 - A replaced floor's route and trip stay in storage until that floor is brought back and removed. With 200 cards an update takes about 80 ms, and about 300 ms if 1,000 replaced floors also have routes.
 - A card's name that's too wide for the "Update and play" button, the Workshop's caption or the replay's monitor ends in "…".
+- A name has at most 24 characters and 500 Unicode code points.
+- Forced high-contrast colors aren't supported. With them, the Workshop's plan has no squares, and neither the keyboard's square nor the chosen brush is marked.
+- The letter keys go by the letter, and not by its place. So on other keyboard layouts WASD may be scattered, and on one such as Russian, letter keys do nothing. The arrows and the buttons work on any.
 - On a phone that's on its side, the store leaves out its legend and the story. Both are in the help.
 
 ## What's proved

@@ -112,6 +112,13 @@ test "a name that's pasted keeps the whole characters that fit" {
   expect tab.value("Name") == "Tea"
 }
 
+// Measuring the field has Chromium draw it, which would take minutes with all of these accents.
+test "a huge paste doesn't freeze the Workshop" {
+  tab = open_workshop()
+  tab.paste("Name", "Tea{accented(300_000)}")
+  expect tab.bounding_box("Name").height < 100.0 and tab.value("Name") == "Tea"
+}
+
 test "a saved name that has more is cut, and its card keeps its floor and stars" {
   tab = open_muted_tab()
   play_tea_floor(tab)

@@ -13,8 +13,12 @@ pub const most_code_points = 500
 pub type Name = Text
   where it.char_count() <= most_code_points and unicode.grapheme_count(it) <= longest_name
 
-// As much of this text as a name has room for.
-pub fn name_from(text: Str) -> Name { unicode.first_graphemes(text, longest_name) }
+// As many of this text's whole characters as a name has room for.
+pub fn name_from(text: Str) -> Name {
+  var name: Name = ""
+  for character in unicode.graphemes(text) { name = Name.of("{name}{character}") else break }
+  name
+}
 
 pub fn or_untitled(name: Name) -> Name {
   if unicode.trim(name).is_empty() { "Untitled" } else { name }

@@ -2,7 +2,7 @@
 // there, so two copies can be put together in any order.
 import json { Json }
 import ./bag { Purchase }
-import ./design { Design, Name }
+import ./design { Design, Name, name_from, or_untitled }
 import ./floor { Floor }
 import ./grid { Direction }
 import ./trip { Trip }
@@ -115,7 +115,7 @@ pub fn Listing.text_to_keep(self) -> Text? {
 }
 
 // This is none if the text is damaged, or isn't of the floor that has this code. As in a bag, a
-// route that doesn't end in a purchase counts for nothing.
+// route that doesn't end in a purchase counts for nothing. A name that's too long is cut.
 pub fn Listing.read(code: Str, text: Str) -> Listing? {
   claim if result is some(listing) { Design.from_code(code) == Design.of(listing.floor) }
 
@@ -126,7 +126,7 @@ pub fn Listing.read(code: Str, text: Str) -> Listing? {
   Listing {
     floor,
     added_at: try Moment.checked_from_micros(saved.added_at),
-    name: try Name.of(saved.name),
+    name: Name.of(saved.name) else or_untitled(name_from(saved.name)),
     named_at: try Moment.checked_from_micros(saved.named_at),
     best: if trip.now().outcome is :bought(_) { trip } else { none },
     bought_at: try Moment.checked_from_micros(saved.bought_at),

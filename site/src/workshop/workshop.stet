@@ -4,7 +4,7 @@ import widgets/menus
 import ../game
 import ../links
 import ../rules/departments { department, floor_plan, top_floor }
-import ../rules/design { Brush, Design, all_tiles, name_from, or_untitled }
+import ../rules/design { Brush, Design, all_tiles, most_code_points, name_from, or_untitled }
 import ../rules/listings { Listing }
 import ../rules/verdict { MadeFloor, Verdict, most_kinds, verdict_on }
 import ../saved_floors
@@ -139,6 +139,11 @@ view Onward(made: MadeFloor?) {
   </div>
 }
 
+// The browser draws a paste before the name can be cut, so it mustn't take all of a huge one. This
+// is room for two names in UTF-16, and a little more, so it never cuts a character that would have
+// fit.
+const longest_paste = 4 * most_code_points + 2
+
 view NameField() {
   // Only a field that's tied to a var gives up what was typed beyond the limit.
   var typed: Text = draft.name
@@ -154,6 +159,7 @@ view NameField() {
     <input
       placeholder="Untitled"
       autocomplete="off"
+      maxlength={longest_paste}
       dir="auto"
       value={edit @typed}
       on.input={draft.rename(@typed)}
