@@ -94,7 +94,7 @@ The claims are in site/src/rules and replay/tape.stet, apart from those on stora
 - **The verdict** is the first of the six that applies. A made floor that's played can be won in par and no fewer moves, and no move on it is cut short by the 416 ticks. Its wish list, and which squares are marked, are only tested.
 - **Links.** The text after the `#` reads back as the very squares, entrance and name that were put in it.
 - **The shelf.** A card's saved text gives back its floor, name, place and best route, and never another floor's. Adding one change to a floor keeps the shorter route and the later name. Neither that nor removing a floor changes any other. The shelf lists just the floors that have cards, with the card that was added last at the top.
-- **Updates.** An update touches no other card or third floor, leaves as many cards as there were, and changes no floor's best route. Unless it's refused, it gives the card the very floor that it's handed, keeps its place, and leaves the old floor with no card. If it's dated after every earlier change, which is only tested, the card gets the name too, and it's refused only if the card has gone or another has that floor.
+- **Updates.** An update touches no other card or third floor, leaves as many cards as there were, and changes no floor's best route. Unless it's refused, it gives the card the very floor that it's handed, keeps its place, and leaves the old floor with no card. If it's dated after every earlier change, which is only tested, the card gets the name too, and it's refused only if the card has gone or a card already has that floor. Applying a tab's waiting changes to what's stored is only tested.
 - **Nothing is saved in another's place.** A route or a trip always belongs to the floor that it was played on. No two floors share a key for their trips, not even one of the twelve and its copy. Trips are written only under `trip/` in the browser's storage, and the shelf only under `shelf/`.
 - **Removing.** Remove only acts after a question was answered yes.
 
@@ -111,11 +111,12 @@ The claims are in site/src/rules and replay/tape.stet, apart from those on stora
 - That the browser keeps the routes, through a reload, in two tabs, and after storage has been full, which includes joining a tab's unsaved purchases to the saved ones. Each purchase saves them all twice, and one copy is of the kind that outlasts a crash, so after that, losing or damaging just one costs nothing. No test kills a browser, which was only tried by hand. The compiler checks that only saving a purchase, a trip, a made floor or the draft, forgetting a trip, and the sound button write to its storage.
 - That a made floor's wish list is right, that the verdict and its marked squares are the plain model's on random floors, and that a ride which ends by itself takes no more than 416 ticks. The slowest verdict that was found took 70 ms, timed by hand.
 - That a link which is cut short or has a character changed is refused, which rests on a checksum, and that the first version's links still open.
+- That a name which is too long is cut between whole characters, that a link with one is refused, and that a huge paste doesn't freeze the page.
 - The Workshop: strokes by mouse, finger and keys, Undo, names, and the draft through a reload and in two tabs.
 - That the browser keeps made floors through a reload, in two tabs, after damage to either copy and when storage is full; that the newer of two equal routes is kept; that removing one forgets its route and trip; and when a link is opened and leaves the address.
 - Which card the draft has, when "Update and play" is offered, and that an update holds through a reload, in two tabs and when storage is full; that the old floor's route and trip come back with it, and its link still opens it. Two tabs that play, update and remove at random are compared with a plain model.
 - That an update is saved whole or not at all, in Chromium's real storage with more and more room, and what becomes of a waiting update when its own tab or another changes the card.
-- That the Workshop and shelf fit 390 by 800, even when the draft's card has a long name, and the store 844 by 390.
+- That the Workshop and shelf fit 390 by 800, even when the draft's card has a long name, and the store 844 by 390. With a touch screen, the Workshop's last buttons end 6 pixels lower than that.
 - That a floor or a replay opens in sight, by each way of opening one on three phones, and that both pictures fit 44 sizes. The phones are emulated.
 - Which notes are chosen. No test hears them.
 

@@ -112,8 +112,8 @@ pub fn save_waiting() {
   if are_updates_saved { draft.set_card(card) }
 }
 
-// Saves all of these floors, or else leaves them all as they were. The draft has to be saved first,
-// so that giving it the card's new code will take no more room.
+// Saves all of these floors, or else leaves them all as they were. A draft that's unsaved has to be
+// saved too, so that giving it the card's new code will take no more room.
 fn save_together(codes: [Text]) -> Bool {
   // A crash partway through should leave a card too many, and not one too few.
   cards_first = codes.sorted_by(code => find(code) is none)
