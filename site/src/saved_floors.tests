@@ -85,6 +85,31 @@ test "an unsaved floor and its purchase stay in their tab, until any later purch
   expect shelf_of(second).has("Tea Par 4 ★★★")
 }
 
+test "an unsaved name stays in its tab, until a purchase on one of the twelve saves it" {
+  (first, second) = (open_muted_tab(), open_tab("/"))
+  play_tea_floor(first)
+  hurry(first, "UUUU")
+  first.click("The Workshop")
+  first.type("Name", "Chai")
+  first.set_storage_full(true)
+  first.click("Play")
+  first.set_storage_full(false)
+  expect is_warned(first) and shelf_of(first) == ["Chai Par 4 ★★★"]
+  expect shelf_of(second) == ["Tea Par 4 ★★★"]
+  play_on(first, 1, "UULUURUUR")
+  expect not is_warned(first) and shelf_of(second) == ["Chai Par 4 ★★★"]
+}
+
+test "removing a floor is saved at once, and leaves another that's unsaved waiting" {
+  (first, second) = (open_muted_tab(), open_tab("/"))
+  play_pair_floor(first)
+  first.set_storage_full(true)
+  play_tea_floor(first)
+  first.set_storage_full(false)
+  remove_floor(first, "Pair")
+  expect is_warned(first) and shelf_of(first) == ["Tea Par 4 ☆☆☆"] and shelf_of(second).is_empty()
+}
+
 test "a purchase on a made floor saves one of the twelve's that was waiting" {
   tab = open_muted_tab()
   play_tea_floor(tab)

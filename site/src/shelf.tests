@@ -46,6 +46,19 @@ test "a floor keeps its best route, under the name that it was last given" {
   expect text_of(tab, ".recording, .receipt dd") == "Camera · More tea|× 2|4|4"
 }
 
+test "Z and R don't touch a made floor's trip from its old tape" {
+  tab = open_muted_tab()
+  play_tea_floor(tab)
+  hurry(tab, "UUUU")
+  on_shelf(tab, "Tea", "Play")
+  hurry(tab, "UU")
+  on_shelf(tab, "Tea", "Watch")
+  for key in ["z", "r"] { tab.press(key) }
+  expect text_of(tab, ".recording") == "Camera · Tea"
+  tab.click("Try again")
+  expect name_and_moves(tab) == "Tea|2"
+}
+
 test "two tabs keep each other's floors, with the newest first" {
   (first, second) = (open_muted_tab(), open_tab("/"))
   play_tea_floor(first)

@@ -1,10 +1,10 @@
 // Updates that there's no room to save.
 import test_tabs { BrowserTab, TabStorageArea, css, open_tab, wait }
 import ./building {
-  card_on_offer, copied_address, fill_storage, make_room, paint, paint_nearer_teapots,
+  card_on_offer, copied_address, fill_storage, make_room, on_shelf, paint, paint_nearer_teapots,
   play_tea_floor, remove_floor, shelf_of, start_from,
 }
-import ./playing { caption, hurry, open_muted_tab }
+import ./playing { caption, hurry, open_muted_tab, play_on, stars_on }
 
 with test_tabs
 
@@ -215,4 +215,33 @@ test "another tab's update leaves one card in a tab with an unsaved purchase, an
   second.click("Undo")
   second.click(update)
   expect shelf_of(second) == ["Tea Par 4 ★★★"]
+}
+
+test "undoing a Start from brings back a card whose update was saved meanwhile" {
+  tab = open_with_unsaved_update()
+  tab.click("The Workshop")
+  start_from(tab, "Blank")
+  tab.click("Save again")
+  expect card_on_offer(tab) is none
+  tab.click("Undo")
+  paint(tab, "robot", 1, 1)
+  for _ in 0..2 {
+    expect card_on_offer(tab) == "Quick" and shelf_of(tab) == ["Quick Par 2 ☆☆☆"]
+    tab.reload()
+  }
+}
+
+test "a purchase on an updated floor saves the update, and a purchase on one of the twelve" {
+  (first, second) = (open_muted_tab(), open_tab("/"))
+  play_tea_floor(first)
+  paint_nearer_teapots(first)
+  while_full(first, () => {
+    first.click(update)
+    play_on(first, 1, "UULUURUUR")
+  })
+
+  expect stars_on(second, 1) == 0 and shelf_of(second) == ["Tea Par 4 ☆☆☆"]
+  on_shelf(first, "Tea", "Play")
+  hurry(first, "UU")
+  expect stars_on(second, 1) == 3 and shelf_of(second) == ["Tea Par 2 ★★★"]
 }

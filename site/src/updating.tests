@@ -161,6 +161,26 @@ test "undoing a Start from brings back its card, even if that's been updated sin
   expect tab.value("Name") == "Tea" and caption(tab).starts_with("Par is 4.")
 }
 
+test "undoing a Start from brings back its card after two updates" {
+  tab = open_muted_tab()
+  play_tea_floor(tab)
+  tab.click("The Workshop")
+  for choice in ["Blank", "Shelf: Tea"] { start_from(tab, choice) }
+  for (gift, x, name) in [("robot", 1, "Toys"), ("kite", 2, "Kites")] {
+    paint(tab, gift, x, 1)
+    tab.type("Name", name)
+    tab.click(update)
+    tab.click("The Workshop")
+  }
+
+  for _ in 0..3 { tab.click("Undo") }
+  expect card_on_offer(tab) is none
+  tab.click("Undo")
+  expect tab.value("Name") == "Tea" and card_on_offer(tab) == "Kites"
+  tab.click(update)
+  expect shelf_of(tab) == ["Tea Par 4 ☆☆☆"]
+}
+
 test "two tabs share the draft's card" {
   (first, second) = (open_muted_tab(), open_tab("/"))
   play_tea_floor(first)

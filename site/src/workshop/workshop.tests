@@ -1,6 +1,8 @@
 import test_tabs { css, open_tab, role, wait }
-import ../building { count_of, open_workshop, paint, paint_tea_floor, square, start_from, tile_at }
-import ../playing { caption, go_to_floor, hurry, stars_on, text_of }
+import ../building {
+  count_of, open_workshop, paint, paint_tea_floor, shelf_of, square, start_from, tile_at,
+}
+import ../playing { caption, go_to_floor, hurry, open_muted_tab, play_on, stars_on, text_of }
 
 with test_tabs
 
@@ -66,6 +68,21 @@ test "no key in the Workshop touches the trip" {
   for key in ["z", "r", "up", "w"] { tab.press(key) }
   go_to_floor(tab, 1)
   expect text_of(tab, "#moves") == "2"
+}
+
+test "a held Z undoes one stroke after another, and never a move" {
+  tab = open_muted_tab()
+  play_on(tab, 3, "UUUR")
+  tab.click("The Workshop")
+  for x in 1..=3 { paint(tab, "coats", x, 1) }
+  tab.key_down("z")
+  tab.key_repeat("z")
+  expect count_of(tab, "coats") == 2
+  for _ in 0..5 { tab.key_repeat("z") }
+  tab.key_up("z")
+  expect count_of(tab, "coats") == 0
+  go_to_floor(tab, 3)
+  expect text_of(tab, "#moves") == "4"
 }
 
 test "the draft outlasts a reload, with as much of its name as fits" {
@@ -147,6 +164,20 @@ test "a made floor has hints, differences, Undo, Restart, stars and a replay" {
   wait(3s)
   expect text_of(tab, ".receipt dd, .receipt p") == "× 2|6|4|★★☆"
   expect text_of(tab, ".recording") == "Camera · Untitled" and stars_on(tab, 1) == 0
+}
+
+test "the wish list has each kind that's on two squares, and any of them can be bought" {
+  tab = open_workshop()
+  paint(tab, "robot", 4, 6)
+  paint(tab, "teapot", 4, 5)
+  paint(tab, "kite", 7, 1)
+  tab.click("Play")
+  expect text_of(tab, ".wishes li") == "One teapot each|or one robot each"
+  hurry(tab, "UU")
+  wait(3s)
+  expect text_of(tab, ".receipt dt") == "robot|Moves|Par"
+  expect text_of(tab, ".receipt dd, .receipt p") == "× 2|2|2|★★★"
+  expect shelf_of(tab) == ["Untitled Par 2 ★★★"]
 }
 
 test "a Z that's typed in the name or the menu undoes nothing" {
