@@ -12,9 +12,10 @@ import ./help { Help }
 import ./links { BrowserCopier, Copier, LinkToCopy }
 import ./progress
 import ./replay/replay { Replay }
-import ./saved_floors
 import ./saved_trips
+import ./saving
 import ./shelf { Shelf }
+import ./shelf_copies
 import ./shopping { Shopping }
 import ./sound
 import ./workshop/draft
@@ -27,13 +28,13 @@ claim never uses Storage.set except [
   progress.record,
   saved_trips.save,
   saved_trips.forget,
-  saved_floors.put,
+  shelf_copies.put,
   sound.toggle,
   draft.save,
 ]
 
 // A card only leaves the shelf, and a route is only forgotten, once the player has been asked.
-claim before saved_floors.remove(_) { dialog.confirm returned true }
+claim before saving.remove_floor(_) { dialog.confirm returned true }
 
 type Command = undo | restart | hint | differences
 

@@ -12,6 +12,7 @@ import ./rules/venue { Venue }
 import ./rules/verdict { MadeFloor, made_hue }
 import ./saved_floors
 import ./saved_trips
+import ./saving
 
 const ticks_a_second = 6.0
 
@@ -100,7 +101,7 @@ pub fn visit(place: Venue) {
 
 // Visits a floor from the Workshop or a link, either of which gives it a name.
 pub fn play(made: MadeFloor, given: Name) {
-  saved_floors.add(made.floor, or_untitled(given))
+  saving.add_floor(made.floor, or_untitled(given))
   visit(:made(made))
 }
 
@@ -108,7 +109,7 @@ pub fn play(made: MadeFloor, given: Name) {
 pub fn remove(made: MadeFloor) {
   place = Venue.made(made)
   if @venue == place { show(usual_floor(), :shelf) }
-  saved_floors.remove(Design.of(made.floor).code())
+  saving.remove_floor(Design.of(made.floor).code())
   saved_trips.forget(place)
   _ = @errands.swap_remove(place.key())
 }
@@ -133,7 +134,7 @@ fn change(step: fn(edit Errand)) {
   // A made floor can be won in one move, with no text before it or after.
   has_just_bought = @purchase is not none and not had_bought
   if @errand.saved_text() == before and not has_just_bought { return }
-  if @venue is :made(made) { saved_floors.keep_for_trip(made.floor, @made_name) }
+  if @venue is :made(made) { saving.keep_floor_for_trip(made.floor, @made_name) }
   saved_trips.save(@errand)
 }
 
@@ -147,11 +148,7 @@ pub fn steer(direction: Direction) {
   change(it => it.move(direction))
   bought = @purchase else return
   progress.record(bought)
-  if @venue is :made(_) {
-    saved_floors.record(bought, @made_name)
-  } else {
-    saved_floors.save_waiting()
-  }
+  if @venue is :made(_) { saving.record(bought, @made_name) } else { saving.save_shelf() }
 }
 
 pub fn undo() {

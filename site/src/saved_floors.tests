@@ -4,6 +4,7 @@ import ./building {
   name_and_moves, on_shelf, play_pair_floor, play_tea_floor, remove_floor, shelf_of,
 }
 import ./playing { hurry, is_warned, open_muted_tab, play_on, stars_on }
+import ./rules/design { Design }
 
 with test_tabs
 

@@ -8,6 +8,7 @@ import ../rules/design { Brush, Design, all_tiles, most_code_points, name_from, 
 import ../rules/listings { Listing }
 import ../rules/verdict { MadeFloor, Verdict, most_kinds, verdict_on }
 import ../saved_floors
+import ../saving
 import ./board { Board }
 import ./draft
 import ./tiles { TilePicture, label_of }
@@ -97,7 +98,7 @@ fn play(made: MadeFloor) {
 }
 
 fn update_and_play(card: Listing, made: MadeFloor) {
-  if not saved_floors.update(card, made.floor, or_untitled(draft.name)) { return }
+  if not saving.update_card(card, made.floor, or_untitled(draft.name)) { return }
   draft.note_updated(card.code(), Design.of(made.floor).code())
   game.visit(:made(made))
 }
