@@ -71,9 +71,8 @@ pub fn save_shelf() {
     if not together.has(code) and shelf_copies.put(code, listing.text_to_keep()) { saved.add(code) }
   }
 
-  card = draft.card
   saved_floors.note_saved(saved)
-  if are_updates_saved { draft.set_card(card) }
+  if are_updates_saved { draft.save_card() }
 }
 
 // A draft that's unsaved has to be saved too, so that giving it the card's new code will take no

@@ -5,6 +5,7 @@ import ./building {
   play_tea_floor, remove_floor, shelf_of, start_from,
 }
 import ./playing { caption, hurry, open_muted_tab, play_on, stars_on }
+import ./rules/design { Design }
 
 with test_tabs
 
@@ -244,4 +245,48 @@ test "a purchase on an updated floor saves the update, and a purchase on one of 
   on_shelf(first, "Tea", "Play")
   hurry(first, "UU")
   expect stars_on(second, 1) == 3 and shelf_of(second) == ["Tea Par 2 ★★★"]
+}
+
+test "an unsaved update's old floor can be played again and updated, and keeps the draft" {
+  tab = open_with_unsaved_update()
+  tab.click("The Workshop")
+  for _ in 0..2 { tab.click("Undo") }
+  tab.type("Name", "Slow")
+  while_full(tab, () => tab.click("Play"))
+  tab.click("The Workshop")
+  paint(tab, "robot", 1, 1)
+  if each(true, false) {
+    while_full(tab, () => tab.click(update))
+    tab.click("Save again")
+  } else {
+    tab.click(update)
+  }
+
+  if each(true, false) { tab.reload() }
+  expect shelf_of(tab) == ["Slow Par 4 ☆☆☆", "Quick Par 2 ☆☆☆"] and card_of_draft(tab, 2) == "Slow"
+}
+
+test "undoing a Start from brings back its own card, even if that card's update was dropped" {
+  tab = open_muted_tab()
+  play_tea_floor(tab)
+  paint_nearer_teapots(tab)
+  tab.type("Name", "Rival")
+  tab.click("Copy link")
+  link = copied_address(tab)
+  for choice in ["Blank", "Shelf: Tea"] { start_from(tab, choice) }
+  paint_nearer_teapots(tab)
+  while_full(tab, () => tab.click(update))
+  _ = open_tab(link)
+  tab.click("The Workshop")
+  for _ in 0..4 { tab.click("Undo") }
+  expect shelf_of(tab) == ["Rival Par 2 ☆☆☆", "Tea Par 4 ☆☆☆"] and card_of_draft(tab, 1) == "Tea"
+}
+
+test "an update that's saved late leaves alone a draft that its tab never heard of" {
+  tab = open_with_unsaved_update()
+  theirs = `{"code":"` + Design.blank().code() + `","name":"Theirs","card":null}`
+  tab.store(:local, "draft", theirs, is_heard: false)
+  tab.click("Save again")
+  expect tab.stored(:local, "draft") == theirs
+  expect card_of_draft(tab, 1) is none and tab.value("Name") == "Theirs"
 }

@@ -1,5 +1,6 @@
 // What a tab has done to the shelf. A change waits until it's saved, and meanwhile it's made afresh
 // on whatever the browser has, since another tab may get there first.
+import ./bookmark { Update, UpdateLog }
 import ./design { Design, Name }
 import ./floor { Floor }
 import ./listings { Listing, Listings }
@@ -18,16 +19,20 @@ pub fn Change.codes(self) -> List<Text> {
   }
 }
 
-// A shelf with some changes made, and the two codes of each update that took effect.
-pub type Changed { pub readonly listings: Listings, moves: List<(Text, Text)> = [] }
+// A shelf with some changes made, and all the updates that led to it.
+pub type Changed { pub readonly listings: Listings, pub readonly log: UpdateLog }
 
-pub fn Changed.new(stored: Listings, changes: [Change]) -> Changed {
-  var listings = stored, moves = List<(Text, Text)>()
+pub fn Changed.new(stored: Listings, changes: [Change], saved_log: UpdateLog) -> Changed {
+  var listings = stored, updates = List<Update>(), log = saved_log
   for change in changes {
     match change {
       :shelve(news, place) => listings.keep_for_card(news, place)
-      :update(card, floor, name, at) => if listings.update(card, floor, name, at) {
-        moves.push((card.code(), Design.of(floor).code()))
+      :update(card, floor, name, at) => {
+        is_made = listings.update(card, floor, name, at)
+        updates.push(Update {
+          from: card.code(),
+          to: if is_made { Design.of(floor).code() } else { card.code() },
+        })
       }
       :remove(card) => if listings.card(card.code())?.added_at == card.added_at {
         listings.remove(card.code())
@@ -35,28 +40,10 @@ pub fn Changed.new(stored: Listings, changes: [Change]) -> Changed {
     }
   }
 
-  Changed { listings, moves }
+  log.set_waiting(updates)
+  Changed { listings, log }
 }
 
 pub fn Changed.has_updated_card(self) -> Bool {
-  @moves.any(((_, to)) => @listings.card(to) is not none)
-}
-
-// A card goes by its floor's code, which an update changes.
-pub fn Changed.code_after(self, before: Str) -> Text {
-  var code = Text(before)
-  for (from, to) in @moves {
-    if code == from { code = to }
-  }
-
-  code
-}
-
-pub fn Changed.code_before(self, after: Str) -> Text {
-  var code = Text(after)
-  for (from, to) in reverse @moves {
-    if code == to { code = from }
-  }
-
-  code
+  @log.waiting().any(it => it.to != it.from and @listings.card(it.to) is not none)
 }

@@ -2,38 +2,42 @@
 import json { Json }
 import storage
 import extra/undo
+import ../rules/bookmark { Bookmark }
 import ../rules/design { Brush, Design, Name, name_from }
 import ../rules/grid { Cell }
 import ../saved_floors
 
+// Its card goes by the code that the card has in the browser, where an update may not be saved yet.
 data SavedDraft { code: Text, name: Text, card: Text? = none }
 SavedDraft is Json
 
 live saved = storage.slot(
   "draft",
   SavedDraft { code: Design.blank().code(), name: "" },
-  on.outside_change: forget_own_work(),
+  on.outside_change: give_way_to_other_tab(),
 )
 
 pub live design = Design.from_code(@saved.value.code) else Design.blank()
 pub live name = name_from(@saved.value.name)
 
-// The code of the floor that's on the draft's card, which may no longer be on the shelf. What's
-// saved is the code that the card has in storage, since an update may be waiting in this tab.
-pub live card: Text? = if @new_card is none {
-  @saved.value.card.map(code => saved_floors.changed.code_after(code))
-} else {
-  @new_card
-}
+live updates = saved_floors.changed.log
 
-// If such an update's old floor is played again, the saved code would lead to the wrong card.
-var new_card: Text? = none
+// This alone says which card the draft has. Play, "Start from", Undo and another tab can change it.
+// An update needn't, since a bookmark follows its card.
+var bookmark = saved_bookmark()
+
+// The code of the floor that's on the draft's card, which may no longer be on the shelf.
+pub live card: Text? = @bookmark.map(it => @updates.code_of(it))
+
+fn saved_bookmark() -> Bookmark? { @updates.bookmark_stored(try @saved.value.card) }
+
+fn card_to_save() -> Text? { @updates.stored_code(try @card) }
 
 pub var brush = Brush.tile(:counter)
 pub var mirrors = true
 
 // What a step replaced. A stroke has only a design, so undoing it keeps the latest name and card.
-type Step = stroke(Design) | start(design: Design, name: Name, card: Text?)
+type Step = stroke(Design) | start(design: Design, name: Name, card: Bookmark?)
 
 var steps = undo.History<Step>.new(max_steps: Size.largest())
 
@@ -42,26 +46,31 @@ var before_stroke: Design? = none
 
 pub live can_undo = @steps.can_undo() or (@before_stroke is some(before) and before != @design)
 
-pub fn save(next: Design, next_name: Name, next_card: Text?) {
-  stored_card = next_card.map(code => saved_floors.changed.code_before(code))
-  @new_card = none
-  @saved.set(SavedDraft { code: next.code(), name: next_name, card: stored_card })
-  if @card != next_card { @new_card = next_card }
+pub fn save(next: Design, next_name: Name) {
+  @saved.set(SavedDraft { code: next.code(), name: next_name, card: card_to_save() })
 }
 
 // This is true if storage now has the draft as it is here.
 pub fn save_again() -> Bool {
-  if @saved.has_failed { save(@design, @name, @card) } else { @saved.read_again() }
+  if @saved.has_failed { save(@design, @name) } else { @saved.read_again() }
   not @saved.has_failed
 }
 
-pub fn set_card(code: Text?) {
-  if @card != code or @new_card is not none { save(@design, @name, code) }
+// Once an update is saved, the card has another code in the browser.
+pub fn save_card() {
+  if @saved.value.card != card_to_save() { save(@design, @name) }
 }
 
-// Otherwise Undo would erase another tab's work.
-fn forget_own_work() {
-  @new_card = none
+// The card that has the draft's own floor becomes the draft's card.
+pub fn note_played() {
+  if @card == @design.code() { return }
+  @bookmark = @updates.bookmark(@design.code())
+  save(@design, @name)
+}
+
+// The steps go, or Undo would erase the other tab's work.
+fn give_way_to_other_tab() {
+  @bookmark = saved_bookmark()
   @steps.clear()
   @before_stroke = none
 }
@@ -73,7 +82,7 @@ pub fn choose(next: Brush) {
 
 pub fn set_mirror(is_on: Bool) { @mirrors = is_on }
 
-pub fn rename(text: Str) { save(@design, name_from(text), @card) }
+pub fn rename(text: Str) { save(@design, name_from(text)) }
 
 pub fn begin_stroke(cell: Cell) {
   end_stroke()
@@ -90,7 +99,7 @@ pub fn drag_over(cells: [Cell]) {
     next.paint(@brush, cell, @mirrors)
   }
 
-  if next != @design { save(next, @name, @card) }
+  if next != @design { save(next, @name) }
 }
 
 pub fn end_stroke() {
@@ -100,8 +109,9 @@ pub fn end_stroke() {
 pub fn start_from(model: Design, model_name: Name, model_card: Text? = none) {
   end_stroke()
   if model == @design and model_name == @name and model_card == @card { return }
-  @steps.record(:start(@design, @name, @card))
-  save(model, model_name, model_card)
+  @steps.record(:start(@design, @name, @bookmark))
+  @bookmark = model_card.map(code => @updates.bookmark(code))
+  save(model, model_name)
 }
 
 pub fn take_back() {
@@ -109,21 +119,10 @@ pub fn take_back() {
   var step = Step.stroke(@design)
   if not @steps.undo(edit step) { return }
   match step {
-    :stroke(before) => save(before, @name, @card)
-    :start(before, old_name, old_card) => save(before, old_name, old_card)
+    :stroke(before) => save(before, @name)
+    :start(before, old_name, old_card) => {
+      @bookmark = old_card
+      save(before, old_name)
+    }
   }
-}
-
-// An update changes the code of the draft's card, so the steps that bring that card back follow it.
-pub fn note_updated(from: Str, to: Text) {
-  var latest_first = List<Step>(), step = Step.stroke(@design)
-  while @steps.undo(edit step) {
-    latest_first.push(match step {
-      :start(before, old_name, old_card) if old_card == from => :start(before, old_name, to)
-      else => step
-    })
-  }
-
-  for it in reverse latest_first { @steps.record(it) }
-  if @new_card == from { set_card(to) }
 }

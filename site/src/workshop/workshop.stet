@@ -94,13 +94,11 @@ view Brushes() {
 
 fn play(made: MadeFloor) {
   game.play(made, draft.name)
-  draft.set_card(draft.design.code())
+  draft.note_played()
 }
 
 fn update_and_play(card: Listing, made: MadeFloor) {
-  if not saving.update_card(card, made.floor, or_untitled(draft.name)) { return }
-  draft.note_updated(card.code(), Design.of(made.floor).code())
-  game.visit(:made(made))
+  if saving.update_card(card, made.floor, or_untitled(draft.name)) { game.visit(:made(made)) }
 }
 
 // The draft's card, if that's on the shelf and has another floor.

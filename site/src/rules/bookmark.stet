@@ -1,0 +1,63 @@
+// A card goes by its floor's code, and an update changes that code. A bookmark stays with one card
+// through all of a tab's updates, so whoever holds one never has to bring it up to date.
+
+// It's the card that had this code once the tab had made this many updates.
+pub type Bookmark { code: Text, updates_before: Size }
+
+// A card's code before an update and after it. They're the same if the update was dropped.
+pub data Update { from: Text, to: Text }
+
+// The updates that one tab has made, oldest first. The browser has the first `saved` of them.
+pub type UpdateLog { updates: List<Update> = [], saved: Size = 0 }
+  claim @saved <= @updates.size
+
+pub fn UpdateLog.new() -> UpdateLog { UpdateLog {} }
+
+pub fn UpdateLog.waiting(self) -> List<Update> { @updates[@saved..] }
+
+// Whether a waiting update is dropped depends on other tabs, so these are given afresh each time.
+pub fn UpdateLog.set_waiting(edit self, waiting: [Update]) {
+  @updates.truncate(@saved)
+  @updates.extend(waiting)
+}
+
+pub fn UpdateLog.mark_saved(edit self) { @saved = @updates.size }
+
+// The code that this card has in this tab.
+pub fn UpdateLog.code_of(self, card: Bookmark) -> Text {
+  var code = copy card.code
+  for index in card.updates_before..@updates.size {
+    if code == @updates[index].from { code = @updates[index].to }
+  }
+
+  code
+}
+
+// The code that the card with this one has in the browser, which lacks the waiting updates.
+pub fn UpdateLog.stored_code(self, shown_code: Str) -> Text {
+  var code = Text(shown_code)
+  for update in reverse @updates[@saved..] {
+    if code == update.to { code = update.from }
+  }
+
+  code
+}
+
+// A bookmark for the card that has this code in the browser.
+pub fn UpdateLog.bookmark_stored(self, code: Text) -> Bookmark {
+  Bookmark { code, updates_before: @saved }
+}
+
+// A bookmark for the card that has this code in this tab.
+pub fn UpdateLog.bookmark(self, code: Text) -> Bookmark {
+  claim @code_of(result) == code
+
+  // One from before the waiting updates is right even if they're dropped. There's no such card for
+  // an update's old floor that has been played again.
+  earliest = @bookmark_stored(@stored_code(code))
+  if @code_of(earliest) == code {
+    earliest
+  } else {
+    Bookmark { code, updates_before: @updates.size }
+  }
+}
