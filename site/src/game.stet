@@ -3,7 +3,7 @@ import ./progress
 import ./rules/advice { Advice, advise }
 import ./rules/bag { Purchase }
 import ./rules/departments { department }
-import ./rules/design { Design, Name, or_untitled }
+import ./rules/design { Name, code_of, or_untitled }
 import ./rules/errand { Errand }
 import ./rules/grid { Direction }
 import ./rules/outcome { Outcome }
@@ -109,7 +109,7 @@ pub fn play(made: MadeFloor, given: Name) {
 pub fn remove(made: MadeFloor) {
   place = Venue.made(made)
   if @venue == place { show(usual_floor(), :shelf) }
-  saving.remove_floor(Design.of(made.floor).code())
+  saving.remove_floor(code_of(made.floor))
   saved_trips.forget(place)
   _ = @errands.swap_remove(place.key())
 }

@@ -2,7 +2,7 @@
 import widgets/toasts
 import ./rules/bag { Purchase }
 import ./rules/changes { Change }
-import ./rules/design { Design, Name }
+import ./rules/design { Name, code_of }
 import ./rules/floor { Floor }
 import ./rules/listings { Listing }
 import ./saved_floors { find }
@@ -11,7 +11,7 @@ import ./workshop/draft
 
 pub fn add_floor(floor: Floor, name: Name) {
   saved_floors.read_again()
-  if find(Design.of(floor).code())?.name == name { return }
+  if find(code_of(floor))?.name == name { return }
   shelve(Listing.named(floor, name, next_moment()))
 }
 
@@ -19,15 +19,15 @@ pub fn add_floor(floor: Floor, name: Name) {
 // change that rules it out.
 pub fn update_card(card: Listing, floor: Floor, name: Name) -> Bool {
   saved_floors.read_again()
-  if find(card.code())?.added_at != card.added_at { return false }
-  if find(Design.of(floor).code()) is not none { return false }
+  if find(card.code())?.place != card.place { return false }
+  if find(code_of(floor)) is not none { return false }
   make(:update(card, floor, name, next_moment()))
   true
 }
 
 // A trip can't come back without its floor, which another tab may have removed or replaced.
 pub fn keep_floor_for_trip(floor: Floor, name: Name) {
-  code = Design.of(floor).code()
+  code = code_of(floor)
   if saved_floors.stored.card(code) is not none { return }
   if find(code) is none { shelve(Listing.played(floor, name, next_moment())) } else { save_shelf() }
 }
@@ -38,7 +38,7 @@ pub fn record(purchase: Purchase, name: Name) {
 }
 
 fn shelve(news: Listing) {
-  make(:shelve(saved_floors.known.shelving(news), find(news.code())?.added_at))
+  make(:shelve(saved_floors.known.shelving(news), find(news.code())?.place))
 }
 
 pub fn remove_floor(code: Str) {

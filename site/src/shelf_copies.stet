@@ -12,7 +12,7 @@ pub fn read() -> Listings {
   for area in areas {
     for key in Storage.keys(area) {
       code = key.strip_prefix(prefix) else continue
-      found.keep(Listing.read(code, Storage.get(area, key) else continue) else continue)
+      found.join(Listing.read(code, Storage.get(area, key) else continue) else continue)
     }
   }
 

@@ -24,7 +24,7 @@ pub fn UpdateLog.set_waiting(edit self, waiting: [Update]) {
 pub fn UpdateLog.mark_saved(edit self) { @saved = @updates.size }
 
 // The code that this card has in this tab.
-pub fn UpdateLog.code_of(self, card: Bookmark) -> Text {
+pub fn UpdateLog.shown_code(self, card: Bookmark) -> Text {
   var code = copy card.code
   for index in card.updates_before..@updates.size {
     if code == @updates[index].from { code = @updates[index].to }
@@ -34,8 +34,8 @@ pub fn UpdateLog.code_of(self, card: Bookmark) -> Text {
 }
 
 // The code that the card with this one has in the browser, which lacks the waiting updates.
-pub fn UpdateLog.stored_code(self, shown_code: Str) -> Text {
-  var code = Text(shown_code)
+pub fn UpdateLog.stored_code(self, shown: Str) -> Text {
+  var code = Text(shown)
   for update in reverse @updates[@saved..] {
     if code == update.to { code = update.from }
   }
@@ -50,12 +50,12 @@ pub fn UpdateLog.bookmark_stored(self, code: Text) -> Bookmark {
 
 // A bookmark for the card that has this code in this tab.
 pub fn UpdateLog.bookmark(self, code: Text) -> Bookmark {
-  claim @code_of(result) == code
+  claim @shown_code(result) == code
 
   // One from before the waiting updates is right even if they're dropped. There's no such card for
   // an update's old floor that has been played again.
   earliest = @bookmark_stored(@stored_code(code))
-  if @code_of(earliest) == code {
+  if @shown_code(earliest) == code {
     earliest
   } else {
     Bookmark { code, updates_before: @updates.size }

@@ -7,7 +7,9 @@ test "a bookmark follows its card through updates, whether or not they're saved"
   log.set_waiting([a_to_b])
   log.mark_saved()
   log.set_waiting([Update { from: "b", to: "c" }])
-  expect log.code_of(card) == "c" and log.stored_code("c") == "b" and log.code_of(other) == "x"
+  expect log.shown_code(card) == "c"
+    and log.stored_code("c") == "b"
+    and log.shown_code(other) == "x"
 }
 
 test "a bookmark stays with its card when a waiting update is dropped" {
@@ -15,7 +17,7 @@ test "a bookmark stays with its card when a waiting update is dropped" {
   log.set_waiting([a_to_b])
   card = log.bookmark("b")
   log.set_waiting([dropped])
-  expect log.code_of(card) == "a"
+  expect log.shown_code(card) == "a"
 }
 
 test "an old floor's new card has a bookmark of its own" {
@@ -25,5 +27,5 @@ test "an old floor's new card has a bookmark of its own" {
   if each(true, false) { log.mark_saved() }
   second = log.bookmark("a")
   log.set_waiting(log.waiting() + [Update { from: "a", to: "c" }])
-  expect log.code_of(first) == "b" and log.code_of(second) == "c"
+  expect log.shown_code(first) == "b" and log.shown_code(second) == "c"
 }

@@ -1,7 +1,7 @@
 // What a tab has done to the shelf. A change waits until it's saved, and meanwhile it's made afresh
 // on whatever the browser has, since another tab may get there first.
 import ./bookmark { Update, UpdateLog }
-import ./design { Design, Name }
+import ./design { Name, code_of }
 import ./floor { Floor }
 import ./listings { Listing, Listings }
 
@@ -15,7 +15,7 @@ pub type Change =
 pub fn Change.codes(self) -> List<Text> {
   match self {
     :shelve(listing, _) | :remove(listing) => [listing.code()]
-    :update(card, floor, _, _) => [card.code(), Design.of(floor).code()]
+    :update(card, floor, _, _) => [card.code(), code_of(floor)]
   }
 }
 
@@ -31,10 +31,10 @@ pub fn Changed.new(stored: Listings, changes: [Change], saved_log: UpdateLog) ->
         is_made = listings.update(card, floor, name, at)
         updates.push(Update {
           from: card.code(),
-          to: if is_made { Design.of(floor).code() } else { card.code() },
+          to: if is_made { code_of(floor) } else { card.code() },
         })
       }
-      :remove(card) => if listings.card(card.code())?.added_at == card.added_at {
+      :remove(card) => if listings.card(card.code())?.place == card.place {
         listings.remove(card.code())
       }
     }

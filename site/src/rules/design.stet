@@ -111,6 +111,8 @@ pub fn Design.from_bytes(bytes: [u8]) -> Design? {
 // A design is saved as this, and so are the keys of all that's saved about its floor.
 pub fn Design.code(self) -> Text { codec.base64_url(@to_bytes()) }
 
+pub fn code_of(floor: Floor) -> Text { Design.of(floor).code() }
+
 pub fn Design.from_code(code: Str) -> Design? {
   Design.from_bytes(try codec.from_base64_exact(code, codec.base64_url_safe))
 }

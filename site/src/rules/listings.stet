@@ -2,7 +2,7 @@
 // there, so two copies can be put together in any order.
 import json { Json }
 import ./bag { Purchase }
-import ./design { Design, Name, name_from, or_untitled }
+import ./design { Design, Name, code_of, name_from, or_untitled }
 import ./floor { Floor }
 import ./grid { Direction }
 import ./trip { Trip }
@@ -10,8 +10,9 @@ import ./trip { Trip }
 // It has no par, which only a verdict can give.
 pub type Listing {
   pub readonly floor: Floor,
-  // This is its card's place on the shelf, which an update passes on to the new floor.
-  pub readonly added_at: Moment,
+  // Cards are in the order of their places. A card's place is the time when it was added, and an
+  // update passes that on to the new floor.
+  pub readonly place: Moment,
   pub readonly name: Name,
   named_at: Moment = Moment.epoch(),
   pub readonly best: Trip? = none,
@@ -19,26 +20,26 @@ pub type Listing {
   // An update has given its card to another floor. It's off the shelf, but keeps its route.
   pub readonly is_replaced: Bool = false,
   // When it last got or lost a card because of an update.
-  moved_at: Moment = Moment.epoch(),
+  card_changed_at: Moment = Moment.epoch(),
 }
   claim if @best is some(trip) { trip.floor == @floor and trip.now().outcome is :bought(_) }
 
 pub fn Listing.named(floor: Floor, name: Name, now: Moment) -> Listing {
-  Listing { floor, added_at: now, name, named_at: now }
+  Listing { floor, place: now, name, named_at: now }
 }
 
 // Playing a floor doesn't name it, so this name only counts if no other is known.
 pub fn Listing.played(floor: Floor, name: Name, now: Moment) -> Listing {
-  Listing { floor, added_at: now, name }
+  Listing { floor, place: now, name }
 }
 
 pub fn Listing.won(purchase: Purchase, name: Name, now: Moment) -> Listing {
   claim result.floor == purchase.venue.floor() and result.best == purchase.trip
 
-  Listing { floor: purchase.trip.floor, added_at: now, name, best: purchase.trip, bought_at: now }
+  Listing { floor: purchase.trip.floor, place: now, name, best: purchase.trip, bought_at: now }
 }
 
-pub fn Listing.code(self) -> Text { Design.of(@floor).code() }
+pub fn Listing.code(self) -> Text { code_of(@floor) }
 
 fn Listing.beats(self, other: Listing) -> Bool {
   mine = @best else return false
@@ -47,11 +48,12 @@ fn Listing.beats(self, other: Listing) -> Bool {
     or (mine.route().size == theirs.route().size and @bought_at > other.bought_at)
 }
 
-// The later move counts. Of two that tie, it's one that has a card, and then the older card.
+// The later change of card counts. Of two that tie, it's one that has a card, and then the older
+// card.
 fn Listing.is_placed_after(self, other: Listing) -> Bool {
-  if @moved_at != other.moved_at { return @moved_at > other.moved_at }
+  if @card_changed_at != other.card_changed_at { return @card_changed_at > other.card_changed_at }
   if @is_replaced != other.is_replaced { return other.is_replaced }
-  @added_at < other.added_at
+  @place < other.place
 }
 
 fn Listing.joined(self, other: Listing) -> Listing {
@@ -62,17 +64,18 @@ fn Listing.joined(self, other: Listing) -> Listing {
   placer = if other.is_placed_after(self) { other } else { self }
   Listing {
     floor: @floor,
-    added_at: placer.added_at,
+    place: placer.place,
     name: namer.name,
     named_at: namer.named_at,
     best: winner.best,
     bought_at: winner.bought_at,
     is_replaced: placer.is_replaced,
-    moved_at: placer.moved_at,
+    card_changed_at: placer.card_changed_at,
   }
 }
 
-// The times are in microseconds.
+// The times are in microseconds. Players' browsers have these names, so `added_at` stands for a
+// listing's `place`, and `moved_at` for its `card_changed_at`.
 data SavedListing {
   code: Text,
   added_at: Int,
@@ -92,18 +95,18 @@ pub fn Listing.saved_text(self) -> Text {
     and saved.name == @name
     and saved.route == (if @best is some(trip) { trip.route() } else { [] })
     and (saved.added_at, saved.named_at, saved.bought_at)
-      == (@added_at.micros(), @named_at.micros(), @bought_at.micros())
-    and (saved.is_replaced, saved.moved_at) == (@is_replaced, @moved_at.micros())
+      == (@place.micros(), @named_at.micros(), @bought_at.micros())
+    and (saved.is_replaced, saved.moved_at) == (@is_replaced, @card_changed_at.micros())
 
   json.encode(SavedListing {
     code: @code(),
-    added_at: @added_at.micros(),
+    added_at: @place.micros(),
     name: @name,
     named_at: @named_at.micros(),
     route: @best?.route() else [],
     bought_at: @bought_at.micros(),
     is_replaced: @is_replaced,
-    moved_at: @moved_at.micros(),
+    moved_at: @card_changed_at.micros(),
   })
 }
 
@@ -125,13 +128,13 @@ pub fn Listing.read(code: Str, text: Str) -> Listing? {
   trip = Trip.along(floor, saved.route)
   Listing {
     floor,
-    added_at: try Moment.checked_from_micros(saved.added_at),
+    place: try Moment.checked_from_micros(saved.added_at),
     name: Name.of(saved.name) else or_untitled(name_from(saved.name)),
     named_at: try Moment.checked_from_micros(saved.named_at),
     best: if trip.now().outcome is :bought(_) { trip } else { none },
     bought_at: try Moment.checked_from_micros(saved.bought_at),
     is_replaced: saved.is_replaced,
-    moved_at: try Moment.checked_from_micros(saved.moved_at),
+    card_changed_at: try Moment.checked_from_micros(saved.moved_at),
   }
 }
 
@@ -162,18 +165,18 @@ pub fn Listings.card(self, code: Str) -> Listing? {
   if listing.is_replaced { none } else { listing }
 }
 
-pub fn Listings.keep(edit self, news: Listing) {
+pub fn Listings.join(edit self, news: Listing) {
   claim every other: Text { other == news.code() or @get(other) == (old self).get(other) }
   claim @get(news.code()) is some(now) and match (old self).get(news.code()) {
     none => now == news
     some(was) => now.name == (if news.named_at > was.named_at { news.name } else { was.name })
       and (now.best == was.best or now.best == news.best)
-      and if was.moved_at != news.moved_at {
-        is_placed_as(now, if news.moved_at > was.moved_at { news } else { was })
+      and if was.card_changed_at != news.card_changed_at {
+        is_placed_as(now, if news.card_changed_at > was.card_changed_at { news } else { was })
       } else if was.is_replaced != news.is_replaced {
         is_placed_as(now, if was.is_replaced { news } else { was })
       } else {
-        now.added_at == min(was.added_at, news.added_at) and now.is_replaced == was.is_replaced
+        now.place == min(was.place, news.place) and now.is_replaced == was.is_replaced
       }
       and is_no_worse(now, was)
       and is_no_worse(now, news)
@@ -184,7 +187,7 @@ pub fn Listings.keep(edit self, news: Listing) {
 }
 
 spec fn is_placed_as(now: Listing, other: Listing) -> Bool {
-  now.added_at == other.added_at and now.is_replaced == other.is_replaced
+  now.place == other.place and now.is_replaced == other.is_replaced
 }
 
 // A best route is never lost, and never gets longer.
@@ -197,25 +200,24 @@ spec fn is_no_worse(now: Listing, was: Listing) -> Bool {
 // If an update had replaced this change's floor, the change also gives that a new card.
 pub fn Listings.shelving(self, news: Listing) -> Listing {
   was_replaced = @get(news.code())?.is_replaced else false
-  if was_replaced { Listing { ..news, moved_at: news.added_at } } else { news }
+  if was_replaced { Listing { ..news, card_changed_at: news.place } } else { news }
 }
 
 // Keeps a change that was made to the card in this place. If an update has given that card another
 // floor since, the change is kept out of sight, and doesn't make a second card.
 pub fn Listings.keep_for_card(edit self, news: Listing, place: Moment?) {
-  has_moved_on = @card(news.code()) is none
-    and @by_code.any((_, it) => not it.is_replaced and it.added_at == place)
-  @keep(if has_moved_on { Listing { ..news, is_replaced: true } } else { news })
+  has_moved_on =
+    @card(news.code()) is none and @by_code.any((_, it) => not it.is_replaced and it.place == place)
+  @join(if has_moved_on { Listing { ..news, is_replaced: true } } else { news })
 }
 
 // Puts another floor and name on this card. That's refused if the card has left its floor or its
-// place, if a card has the new floor, or if a later update has moved either floor.
+// place, if a card has the new floor, or if either floor got or lost a card later.
 pub fn Listings.update(edit self, card: Listing, floor: Floor, name: Name, now: Moment) -> Bool {
-  spec code = Design.of(floor).code()
-  spec is_latest = every _, it in old @by_code { it.named_at < now and it.moved_at < now }
+  spec code = code_of(floor)
+  spec is_latest = every _, it in old @by_code { it.named_at < now and it.card_changed_at < now }
   claim if is_latest {
-    result
-      == ((old self).card(card.code())?.added_at == card.added_at and (old self).card(code) is none)
+    result == ((old self).card(card.code())?.place == card.place and (old self).card(code) is none)
   }
 
   claim if result {
@@ -223,7 +225,7 @@ pub fn Listings.update(edit self, card: Listing, floor: Floor, name: Name, now: 
       and @card(code) is some(updated)
       and updated.floor == floor
       and (updated.name == name or not is_latest)
-      and updated.added_at == card.added_at
+      and updated.place == card.place
   } else {
     identical(self, old self)
   }
@@ -242,14 +244,14 @@ pub fn Listings.update(edit self, card: Listing, floor: Floor, name: Name, now: 
   claim every any_code: Text { @get(any_code)?.best == (old self).get(any_code)?.best }
 
   former = @card(card.code()) else return false
-  if former.added_at != card.added_at or former.moved_at >= now { return false }
-  news = Listing { floor, added_at: card.added_at, name, named_at: now, moved_at: now }
-  if @get(news.code()) is some(was) and (not was.is_replaced or was.moved_at >= now) {
+  if former.place != card.place or former.card_changed_at >= now { return false }
+  news = Listing { floor, place: card.place, name, named_at: now, card_changed_at: now }
+  if @get(news.code()) is some(was) and (not was.is_replaced or was.card_changed_at >= now) {
     return false
   }
 
-  @keep(news)
-  @keep(Listing { ..former, is_replaced: true, moved_at: now })
+  @join(news)
+  @join(Listing { ..former, is_replaced: true, card_changed_at: now })
   true
 }
 
@@ -267,18 +269,17 @@ pub fn Listings.replaced(self) -> List<Listing> { @by_code.values().filter(it =>
 // The cards on the shelf.
 pub fn Listings.newest_first(self) -> List<Listing> {
   claim is_permutation(result, @by_code.values().filter(it => not it.is_replaced))
-  claim every i in 1..result.size { result[i - 1].added_at >= result[i].added_at }
+  claim every i in 1..result.size { result[i - 1].place >= result[i].place }
 
-  @by_code.values()
-    .filter(it => not it.is_replaced)
-    .sorted_by(listing => -listing.added_at.micros())
+  @by_code.values().filter(it => not it.is_replaced).sorted_by(listing => -listing.place.micros())
 }
 
 // A time for the next change that's later than any here, even if the clock has been put back.
 pub fn Listings.next_moment(self, now: Moment) -> Moment {
   var moment = now
   for _, it in @by_code {
-    moment = max(moment, max(max(it.added_at, it.moved_at), max(it.named_at, it.bought_at)) + 1ms)
+    moment =
+      max(moment, max(max(it.place, it.card_changed_at), max(it.named_at, it.bought_at)) + 1ms)
   }
 
   moment

@@ -25,10 +25,10 @@ test "changes give the same listing in any order, and it reads back from its tex
   ]
 
   var listings = Listings()
-  while not changes.is_empty() { listings.keep(changes.remove(each(0..changes.size))) }
+  while not changes.is_empty() { listings.join(changes.remove(each(0..changes.size))) }
   [only] = listings.newest_first() else panic("there isn't just one")
   expect only.name == "More tea" and only.best?.route() == [:left, :up]
-  expect only.added_at == Moment.from_seconds(1)
+  expect only.place == Moment.from_seconds(1)
   expect Listing.read(only.code(), only.saved_text()) == only
 }
 
@@ -41,8 +41,8 @@ test "a saved text gives nothing under another floor's code, and no stars for a 
 
 test "a floor that's added after the clock was put back is still the newest" {
   var listings = Listings()
-  listings.keep(won(0, up, 100))
-  listings.keep(Listing.named(shop(1), "New", listings.next_moment(Moment.from_seconds(5))))
+  listings.join(won(0, up, 100))
+  listings.join(Listing.named(shop(1), "New", listings.next_moment(Moment.from_seconds(5))))
   expect listings.newest_first().map(listing => Text(listing.name)) == ["New", "Stale"]
 }
 
@@ -52,7 +52,7 @@ test "an update's changes give the same shelf in any order, even onto a floor th
   card = won(0, up, 3)
   hidden = Listing { ..won(1, [:down, :up], 1), is_replaced: true }
   var after = Listings()
-  after.keep(card)
+  after.join(card)
   expect after.update(card, shop(1), "Updated", Moment.from_seconds(4))
   var changes: List<Listing> = [
     card,
@@ -63,7 +63,7 @@ test "an update's changes give the same shelf in any order, even onto a floor th
     + after.replaced()
 
   var listings = Listings()
-  while not changes.is_empty() { listings.keep(changes.remove(each(0..changes.size))) }
+  while not changes.is_empty() { listings.join(changes.remove(each(0..changes.size))) }
   expect names(listings) == ["Updated", "Between"]
   expect listings.newest_first()[0].best?.route() == [:down, :up]
   [former] = listings.replaced() else panic("there isn't just one")
@@ -74,10 +74,10 @@ test "an update's changes give the same shelf in any order, even onto a floor th
 test "a replaced floor comes back at the top with its route, even if the clock was put back" {
   card = won(0, up, 1)
   var listings = Listings()
-  listings.keep(card)
+  listings.join(card)
   expect listings.update(card, shop(1), "Updated", Moment.from_seconds(100))
   now = listings.next_moment(Moment.from_seconds(5))
-  listings.keep(listings.shelving(Listing.named(shop(0), "Back", now)))
+  listings.join(listings.shelving(Listing.named(shop(0), "Back", now)))
   expect names(listings) == ["Back", "Updated"] and listings.card(card.code())?.best == card.best
 }
 

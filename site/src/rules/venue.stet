@@ -1,6 +1,6 @@
 // Where a trip is made: on one of the twelve floors, or on one that a player has built.
 import ./departments { FloorNumber, department, floor_plan }
-import ./design { Design }
+import ./design { code_of }
 import ./floor { Floor, Gift }
 import ./verdict { MadeFloor, wish_list }
 
@@ -33,14 +33,14 @@ pub fn Venue.number(self) -> FloorNumber? {
 }
 
 pub fn Venue.code(self) -> Text? {
-  if self is :made(made) { Design.of(made.floor).code() } else { none }
+  if self is :made(made) { code_of(made.floor) } else { none }
 }
 
 // What this venue's trip is kept under.
 pub fn Venue.key(self) -> Text {
   match self {
     :numbered(number) => "{number}"
-    :made(made) => "made/{Design.of(made.floor).code()}"
+    :made(made) => "made/{code_of(made.floor)}"
   }
 }
 

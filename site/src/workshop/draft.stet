@@ -27,7 +27,7 @@ live updates = saved_floors.changed.log
 var bookmark = saved_bookmark()
 
 // The code of the floor that's on the draft's card, which may no longer be on the shelf.
-pub live card: Text? = @bookmark.map(it => @updates.code_of(it))
+pub live card: Text? = @bookmark.map(it => @updates.shown_code(it))
 
 fn saved_bookmark() -> Bookmark? { @updates.bookmark_stored(try @saved.value.card) }
 
