@@ -1,37 +1,23 @@
-// The made floors as this tab has them: those in the browser, and its own changes that are waiting
-// to be saved. saving.stet makes those changes, and saves them.
+// This tab's shelf of made floors, for the screens to read. Only saving.stet changes it.
 import storage
-import ./rules/bookmark { UpdateLog }
-import ./rules/changes { Change, Changed }
+import ./rules/changes { Change }
 import ./rules/listings { Listing }
+import ./rules/tab_shelf { TabShelf }
 import ./shelf_copies
 
-pub var stored = shelf_copies.read()
+pub var shelf = TabShelf(shelf_copies.read())
 
-// This tab's changes that both copies don't have yet.
-pub var unsaved = List<Change>()
-var saved_log = UpdateLog()
+live other_tabs = storage.watch(shelf_copies.prefix, on.outside_change: catch_up_with_other_tabs())
 
-live other_tabs = storage.watch(shelf_copies.prefix, on.outside_change: read_again())
-pub live changed = Changed(@stored, @unsaved, @saved_log)
-pub live known = @changed.listings
+pub live cards = @shelf.shown.newest_first()
 
-pub live listings = @known.newest_first()
+pub fn find(code: Str) -> Listing? { @shelf.shown.card(code) }
 
-pub fn find(code: Str) -> Listing? { @known.card(code) }
+// A tab that was frozen may have missed another's save, so this also comes before adding to the
+// shelf or saving all of it.
+pub fn catch_up_with_other_tabs() { @shelf.set_stored(shelf_copies.read()) }
 
-// A tab doesn't hear of its own saves, and one that was frozen may have missed another's.
-pub fn read_again() { @stored = shelf_copies.read() }
+pub fn queue(change: Change) -> ignorable Bool { @shelf.queue(change) }
 
-pub fn queue(change: Change) { @unsaved.push(change) }
-
-// The changes to these floors no longer have to wait.
-pub fn note_saved(codes: Set<Text>) {
-  if @changed.log.waiting().all(update => codes.has(update.from)) {
-    @saved_log = @changed.log
-    @saved_log.mark_saved()
-  }
-
-  @unsaved.retain(change => not change.codes().all(code => codes.has(code)))
-  read_again()
-}
+// A tab doesn't hear of its own saves, so this reads back what they left.
+pub fn note_saved(codes: Set<Text>) { @shelf.note_saved(codes, shelf_copies.read()) }

@@ -14,14 +14,14 @@ import ./saved_floors
 pub view Shelf() {
   <section class="shelf" tabindex="-1">
     <h2>"The shelf"</h2>
-    if saved_floors.listings.is_empty() {
+    if saved_floors.cards.is_empty() {
       <p>
         "Nothing here yet. Floors that you play from the Workshop, or open by link, are kept here."
       </p>
       <button class="primary" on.click={game.open_workshop()}>"Build a floor"</button>
     }
     <ul>
-      for listing in saved_floors.listings key listing.code() { <Card listing={listing}/> }
+      for listing in saved_floors.cards key listing.code() { <Card listing={listing}/> }
     </ul>
   </section>
 }

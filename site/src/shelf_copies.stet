@@ -19,23 +19,12 @@ pub fn read() -> Listings {
   found
 }
 
-// This is true if both copies now have the text.
-pub fn put(code: Str, text: Str?) -> Bool {
-  // So it can't touch the trips, or the twelve's best routes.
-  claim before Storage.set(_, key, _) { key == "shelf/{code}" }
-
-  key = "{prefix}{code}"
-  var is_saved = true
-  for area in areas {
-    if Storage.get(area, key) != text and not Storage.set(area, key, text) { is_saved = false }
-  }
-
-  is_saved
-}
+// Writes one floor as this shelf has it, or lacks it. This is true if both copies now have that.
+pub fn write(code: Str, shelf: Listings) -> Bool { put(code, text_in(shelf, code)) }
 
 // Writes all of these floors as they are in `next`, or else leaves them all as they're `stored`.
 // `may_go_on` is asked once there's room for them, and before any has changed.
-pub fn put_together(
+pub fn write_together(
   codes: [Text],
   stored: Listings,
   next: Listings,
@@ -45,9 +34,9 @@ pub fn put_together(
   cards_first = codes.sorted_by(code => next.card(code) is none)
   is_saved = codes.all(code => reserve(code, stored, next))
     and may_go_on()
-    and cards_first.all(code => put(code, text_in(next, code)))
+    and cards_first.all(code => write(code, next))
   if not is_saved {
-    for code in codes { _ = put(code, text_in(stored, code)) }
+    for code in codes { _ = write(code, stored) }
   }
 
   is_saved
@@ -60,3 +49,16 @@ fn reserve(code: Str, stored: Listings, next: Listings) -> Bool {
 }
 
 fn text_in(shelf: Listings, code: Str) -> Text? { shelf.get(code)?.text_to_keep() }
+
+pub fn put(code: Str, text: Str?) -> Bool {
+  // So it can't touch the trips, or the twelve's best routes.
+  claim before Storage.set(_, key, _) { key == "shelf/{code}" }
+
+  key = "{prefix}{code}"
+  var is_saved = true
+  for area in areas {
+    if Storage.get(area, key) != text and not Storage.set(area, key, text) { is_saved = false }
+  }
+
+  is_saved
+}

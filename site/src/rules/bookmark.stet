@@ -15,11 +15,10 @@ pub fn UpdateLog.new() -> UpdateLog { UpdateLog {} }
 
 pub fn UpdateLog.waiting(self) -> List<Update> { @updates[@saved..] }
 
-// Whether a waiting update is dropped depends on other tabs, so these are given afresh each time.
-pub fn UpdateLog.set_waiting(edit self, waiting: [Update]) {
-  @updates.truncate(@saved)
-  @updates.extend(waiting)
-}
+pub fn UpdateLog.add(edit self, update: Update) { @updates.push(update) }
+
+// Another tab can get a waiting update dropped, so they're all added again whenever one has saved.
+pub fn UpdateLog.forget_waiting(edit self) { @updates.truncate(@saved) }
 
 pub fn UpdateLog.mark_saved(edit self) { @saved = @updates.size }
 

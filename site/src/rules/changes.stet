@@ -1,49 +1,45 @@
-// What a tab has done to the shelf. A change waits until it's saved, and meanwhile it's made afresh
-// on whatever the browser has, since another tab may get there first.
-import ./bookmark { Update, UpdateLog }
+// What a tab can do to the shelf. A change finds its card by the floor's code. It may be made long
+// after it was asked for, so it also has that card's place, which tells whether it's the same card.
 import ./design { Name, code_of }
 import ./floor { Floor }
 import ./listings { Listing, Listings }
 
+// A place is none if the floor had no card.
 pub type Change =
-  // The place is that of the floor's card, if it had one.
-  | shelve(news: Listing, place: Moment?)
+  | join(news: Listing, place: Moment?)
   | update(card: Listing, floor: Floor, name: Name, at: Moment)
-  | remove(card: Listing)
+  | remove(code: Text, place: Moment?)
+
+// Adds a floor, a name or a purchase. A floor that an update had replaced gets a new card.
+pub fn Change.joining(shelf: Listings, news: Listing) -> Change {
+  code = news.code()
+  was_replaced = shelf.get(code)?.is_replaced else false
+  :join(if was_replaced { news.with_new_card() } else { news }, shelf.card(code)?.place)
+}
 
 // The floors that it's about.
 pub fn Change.codes(self) -> List<Text> {
   match self {
-    :shelve(listing, _) | :remove(listing) => [listing.code()]
+    :join(news, _) => [news.code()]
     :update(card, floor, _, _) => [card.code(), code_of(floor)]
+    :remove(code, _) => [code]
   }
 }
 
-// A shelf with some changes made, and all the updates that led to it.
-pub type Changed { pub readonly listings: Listings, pub readonly log: UpdateLog }
-
-pub fn Changed.new(stored: Listings, changes: [Change], saved_log: UpdateLog) -> Changed {
-  var listings = stored, updates = List<Update>(), log = saved_log
-  for change in changes {
-    match change {
-      :shelve(news, place) => listings.keep_for_card(news, place)
-      :update(card, floor, name, at) => {
-        is_made = listings.update(card, floor, name, at)
-        updates.push(Update {
-          from: card.code(),
-          to: if is_made { code_of(floor) } else { card.code() },
-        })
-      }
-      :remove(card) => if listings.card(card.code())?.place == card.place {
-        listings.remove(card.code())
-      }
+// This is false if what another tab has done rules the change out.
+pub fn Change.make_on(self, edit shelf: Listings) -> Bool {
+  match self {
+    :join(news, place) => {
+      // If its card has been updated since, it mustn't make a second card.
+      is_updated = shelf.card(news.code()) is none and place is some(was) and shelf.has_card_in(was)
+      shelf.join(if is_updated { news.out_of_sight() } else { news })
+    }
+    :update(card, floor, name, at) => return shelf.update(card, floor, name, at)
+    :remove(code, place) => {
+      if shelf.card(code)?.place != place { return false }
+      shelf.remove(code)
     }
   }
 
-  log.set_waiting(updates)
-  Changed { listings, log }
-}
-
-pub fn Changed.has_updated_card(self) -> Bool {
-  @log.waiting().any(it => it.to != it.from and @listings.card(it.to) is not none)
+  true
 }

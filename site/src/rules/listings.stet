@@ -39,6 +39,12 @@ pub fn Listing.won(purchase: Purchase, name: Name, now: Moment) -> Listing {
   Listing { floor: purchase.trip.floor, place: now, name, best: purchase.trip, bought_at: now }
 }
 
+// Joining this one gives a new card to a floor that an update had replaced.
+pub fn Listing.with_new_card(self) -> Listing { Listing { ..self, card_changed_at: @place } }
+
+// Joining this one adds its name and route, but no card.
+pub fn Listing.out_of_sight(self) -> Listing { Listing { ..self, is_replaced: true } }
+
 pub fn Listing.code(self) -> Text { code_of(@floor) }
 
 fn Listing.beats(self, other: Listing) -> Bool {
@@ -197,18 +203,8 @@ spec fn is_no_worse(now: Listing, was: Listing) -> Bool {
   }
 }
 
-// If an update had replaced this change's floor, the change also gives that a new card.
-pub fn Listings.shelving(self, news: Listing) -> Listing {
-  was_replaced = @get(news.code())?.is_replaced else false
-  if was_replaced { Listing { ..news, card_changed_at: news.place } } else { news }
-}
-
-// Keeps a change that was made to the card in this place. If an update has given that card another
-// floor since, the change is kept out of sight, and doesn't make a second card.
-pub fn Listings.keep_for_card(edit self, news: Listing, place: Moment?) {
-  has_moved_on =
-    @card(news.code()) is none and @by_code.any((_, it) => not it.is_replaced and it.place == place)
-  @join(if has_moved_on { Listing { ..news, is_replaced: true } } else { news })
+pub fn Listings.has_card_in(self, place: Moment) -> Bool {
+  @by_code.any((_, it) => not it.is_replaced and it.place == place)
 }
 
 // Puts another floor and name on this card. That's refused if the card has left its floor or its

@@ -1,3 +1,4 @@
+import ./changes { Change }
 import ./sketches { sketch }
 import ./verdict { verdict_on }
 
@@ -77,7 +78,7 @@ test "a replaced floor comes back at the top with its route, even if the clock w
   listings.join(card)
   expect listings.update(card, shop(1), "Updated", Moment.from_seconds(100))
   now = listings.next_moment(Moment.from_seconds(5))
-  listings.join(listings.shelving(Listing.named(shop(0), "Back", now)))
+  expect Change.joining(listings, Listing.named(shop(0), "Back", now)).make_on(edit listings)
   expect names(listings) == ["Back", "Updated"] and listings.card(card.code())?.best == card.best
 }
 

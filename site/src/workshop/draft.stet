@@ -20,7 +20,7 @@ live saved = storage.slot(
 pub live design = Design.from_code(@saved.value.code) else Design.blank()
 pub live name = name_from(@saved.value.name)
 
-live updates = saved_floors.changed.log
+live updates = saved_floors.shelf.log
 
 // This alone says which card the draft has. Play, "Start from", Undo and another tab can change it.
 // An update needn't, since a bookmark follows its card.

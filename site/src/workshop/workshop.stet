@@ -176,7 +176,7 @@ view StartFrom() {
         "Floor {number}: {name}"
       </menus.MenuItem>
     }
-    for listing in saved_floors.listings key listing.code() {
+    for listing in saved_floors.cards key listing.code() {
       <menus.MenuItem
         on.click={draft.start_from(
           Design.of(listing.floor),
