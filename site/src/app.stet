@@ -4,13 +4,13 @@ import widgets/dialog
 import widgets/shortcuts
 import widgets/toasts
 import widgets/tooltips
+import ./bag_copies
 import ./birthday { Birthday }
 import ./controls
 import ./elevator { Elevator }
 import ./game
 import ./help { Help }
 import ./links { BrowserCopier, Copier, LinkToCopy }
-import ./progress
 import ./replay/replay { Replay }
 import ./saved_trips
 import ./saving
@@ -25,7 +25,7 @@ with Copier = BrowserCopier {}
 
 // Nothing else on the page writes to the browser's storage, where the best routes are.
 claim never uses Storage.set except [
-  progress.record,
+  bag_copies.write,
   saved_trips.save,
   saved_trips.forget,
   shelf_copies.put,

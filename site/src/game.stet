@@ -146,9 +146,7 @@ pub fn restart() {
 
 pub fn steer(direction: Direction) {
   change(it => it.move(direction))
-  bought = @purchase else return
-  progress.record(bought)
-  if @venue is :made(_) { saving.record(bought, @made_name) } else { saving.save_shelf() }
+  if @purchase is some(bought) { saving.record_purchase(bought, @made_name) }
 }
 
 pub fn undo() {

@@ -1,40 +1,29 @@
-// The player's best route on each floor, which the browser keeps.
-import storage
+// The player's best route on each of the twelve floors, which the browser keeps.
+import ./bag_copies
 import ./rules/bag { Bag, Purchase }
 import ./rules/departments { FloorNumber, top_floor }
 
-// The routes are saved twice, so that either copy makes up for the other. A browser that's killed
-// can lose a minute of saves to the first, but not to `:unsent`.
-live saved = storage.slot("bag", Bag {})
-live spare = storage.slot("spare_bag", Bag {}, area: :unsent)
-
-// A slot whose save has failed stops hearing other tabs, so the saving has slots of its own.
-live saver = storage.slot("bag", Bag {})
-live spare_saver = storage.slot("spare_bag", Bag {}, area: :unsent, shows_notice: false)
-
 // All that the last save should have held, if it failed.
-var unsaved = List<Purchase>()
+var waiting = List<Purchase>()
 
 // A tie goes to the later one here. A stored purchase that the failed save didn't have is newer.
-live known =
-  @unsaved + @saved.value.purchases(spare: @spare.value).filter(it => not @unsaved.has(it))
+live known = @waiting + bag_copies.purchases.filter(it => not @waiting.has(it))
 
 pub live purchases = Bag {}.keeping(@known).purchases()
 
-// Each copy also gets any route that it had lost, or that couldn't be saved before.
-pub fn record(purchase: Purchase) {
-  // A made floor's purchase has no place in a bag, but it's a chance to save those that wait.
-  if purchase.venue is :made(_) and @unsaved.is_empty() { return }
+// Saves a purchase on one of the twelve, along with any that are waiting.
+pub fn record(purchase: Purchase) { save([purchase]) }
 
+pub fn save_waiting() {
+  if not @waiting.is_empty() { save([]) }
+}
+
+// Each copy also gets any route that it had lost.
+fn save(latest: List<Purchase>) {
   // A tab that was frozen may have missed another's save.
-  @saved.read_again()
-  @spare.read_again()
-  all = @known + [purchase]
-
-  // After a failed save, `change` won't save over another tab's, but `set` will.
-  @saver.set(@saved.value.keeping(all))
-  @spare_saver.set(@spare.value.keeping(all))
-  @unsaved = if @saver.has_failed or @spare_saver.has_failed { all } else { [] }
+  bag_copies.read_again()
+  all = @known + latest
+  @waiting = if bag_copies.write(all) { [] } else { all }
 }
 
 pub fn best_on(floor_number: FloorNumber) -> Purchase? {

@@ -1,5 +1,6 @@
-// When the shelf is saved, and what's saved along with it.
+// When purchases and made floors are saved, and what's saved along with them.
 import widgets/toasts
+import ./progress
 import ./rules/bag { Purchase }
 import ./rules/changes { Change }
 import ./rules/design { Name, code_of }
@@ -8,6 +9,20 @@ import ./rules/listings { Listing }
 import ./saved_floors
 import ./shelf_copies
 import ./workshop/draft
+
+// A purchase on any floor is saved along with whatever is waiting, on the twelve or on the shelf.
+pub fn record_purchase(purchase: Purchase, floor_name: Name) {
+  match purchase.venue {
+    :numbered(_) => progress.record(purchase)
+    :made(_) => {
+      progress.save_waiting()
+      saved_floors.catch_up_with_other_tabs()
+      join(Listing.won(purchase, floor_name, next_moment()))
+    }
+  }
+
+  save_shelf()
+}
 
 pub fn add_floor(floor: Floor, name: Name) {
   saved_floors.catch_up_with_other_tabs()
@@ -32,12 +47,6 @@ pub fn keep_floor_for_trip(floor: Floor, name: Name) {
   save_shelf()
 }
 
-pub fn record(purchase: Purchase, name: Name) {
-  saved_floors.catch_up_with_other_tabs()
-  join(Listing.won(purchase, name, next_moment()))
-  save_shelf()
-}
-
 // A removal leaves other changes waiting, unless it can only be saved along with an update.
 pub fn remove_floor(code: Text) {
   saved_floors.queue(saved_floors.shelf.removal(code) else return)
@@ -51,7 +60,7 @@ fn join(news: Listing) {
 fn next_moment() -> Moment { saved_floors.shelf.shown.next_moment(Clock.now()) }
 
 // This saves every floor, so that each copy also gets any floor or route that it had lost.
-pub fn save_shelf() {
+fn save_shelf() {
   if saved_floors.shelf.waiting.is_empty() { return }
   saved_floors.catch_up_with_other_tabs()
   save(saved_floors.shelf.all_floors())
