@@ -19,7 +19,7 @@ pub fn save_waiting() {
 }
 
 // Each copy also gets any route that it had lost.
-fn save(latest: List<Purchase>) {
+fn save(take latest: List<Purchase>) {
   // A tab that was frozen may have missed another's save.
   bag_copies.read_again()
   all = @known + latest
