@@ -6,10 +6,10 @@ import widgets/toasts
 import widgets/tooltips
 import ./bag_copies
 import ./birthday { Birthday }
-import ./controls
 import ./elevator { Elevator }
 import ./game
 import ./help { Help }
+import ./keys
 import ./links { BrowserCopier, Copier, LinkToCopy }
 import ./replay/replay { Replay }
 import ./saved_trips
@@ -36,40 +36,7 @@ claim never uses Storage.set except [
 // A card only leaves the shelf, and a route is only forgotten, once the player has been asked.
 claim before saving.remove_floor(_) { dialog.confirm returned true }
 
-type Command = undo | restart | hint | differences
-
-live commands = [
-  shortcuts.Command { id: Command.undo, label: "Undo a move or a restart", keys: "z" },
-  shortcuts.Command { id: Command.restart, label: "Restart the floor", keys: "r" },
-  shortcuts.Command { id: Command.hint, label: "Get a hint", keys: "h" },
-  shortcuts.Command { id: Command.differences, label: "Show the differences", keys: "x" },
-]
-
-var listener = shortcuts.Listener()
 var shows_help = false
-
-// A key that's down when Undo brings back a trip does no more until it's pressed again.
-var comebacks_at_press = Map<Text, Int>()
-
-fn press(event: KeyEvent) {
-  key = event.key.lower_ascii()
-  if not event.repeat { @comebacks_at_press[key] = game.comebacks }
-  if @comebacks_at_press.get(key) is some(before) and before < game.comebacks {
-    return event.prevent_default()
-  }
-
-  if game.screen == :workshop and @listener.press(event, @commands) == :undo { draft.take_back() }
-  if not game.is_trip_showing { return }
-  match @listener.press(event, @commands) {
-    // Undo is the only command that's worth holding a key for, and it stops short of a Restart.
-    some(:undo) => if game.moves > 0 or not event.repeat { game.undo() }
-    some(_) if event.repeat => {}
-    some(:restart) => game.restart()
-    some(:hint) => game.ask_for_hint()
-    some(:differences) => game.toggle_differences()
-    none => controls.steer_by_key(event)
-  }
-}
 
 // Whatever opened a screen may have been far down the last one, and its picture is at the top.
 task show_from_the_top {
@@ -87,7 +54,7 @@ task stay_at_the_top {
 }
 
 view Page() {
-  <main class="dark" on.keydown={press(event)}>
+  <main class="dark" on.keydown={keys.press(event)}>
     <header id="top">
       <h1>
         "The Same Present "
@@ -134,7 +101,7 @@ view Page() {
       :shelf => <Shelf/>
     }
     if @shows_help {
-      <Help on.close={@shows_help = false}><shortcuts.Sheet commands={@commands}/></Help>
+      <Help on.close={@shows_help = false}><shortcuts.Sheet commands={keys.shortcut_list}/></Help>
     }
     <LinkToCopy/>
     <dialog.ConfirmDialog/>

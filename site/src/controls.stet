@@ -1,26 +1,9 @@
-// The three ways to steer: keys, a pad of buttons, and swipes.
+// Steering by a pad of buttons, and by swipes. keys.stet has the keyboard.
 import icons { Icon }
 import ./game
 import ./rules/grid { Direction }
 
 const shortest_swipe = 24.0
-
-table direction_of_key(key: Str) -> Direction? {
-  "arrowup" or "w"    => :up
-  "arrowleft" or "a"  => :left
-  "arrowdown" or "s"  => :down
-  "arrowright" or "d" => :right
-  else                => none
-}
-
-pub fn steer_by_key(event: KeyEvent) {
-  if game.screen != :store or event.ctrl or event.meta or event.alt { return }
-  direction = direction_of_key(event.key.lower_ascii()) else return
-  event.prevent_default()
-
-  // A held key mustn't pile up moves that the player hasn't seen.
-  if not (event.repeat and game.is_moving) { game.steer(direction) }
-}
 
 fn arrow(direction: Direction) -> icons.Drawing {
   match direction {

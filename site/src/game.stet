@@ -52,9 +52,6 @@ tested claim 0.0 <= @time <= F64(@trip.last_tick())
 // A tape is shown under its own floor's name.
 tested claim if @screen is :replay(bought) { bought.venue == @venue }
 
-// How many trips Undo has brought back.
-pub var comebacks = 0
-
 pub var shows_differences = false
 
 // A hint is kept with the trip that it was given for, and only shows while that's the trip.
@@ -149,11 +146,11 @@ pub fn steer(direction: Direction) {
   if @purchase is some(bought) { saving.record_purchase(bought, @made_name) }
 }
 
+// A key or a button undoes through `keys.undo`, which also stops the keys that are down.
 pub fn undo() {
   was_at_start = @moves == 0
   @screen = :store
   change(it => it.undo())
-  if was_at_start and @moves > 0 { @comebacks += 1 }
 
   // A trip that's brought back isn't walked all over again.
   if was_at_start or not @is_moving { @time = F64(@trip.last_tick()) }

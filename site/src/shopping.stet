@@ -3,6 +3,7 @@ import icons { Icon }
 import ./controls { Pad, Swipes }
 import ./game
 import ./help { FloorLegend, story }
+import ./keys
 import ./rules/advice { Advice }
 import ./rules/outcome { Outcome }
 import ./scene/gifts { GiftPair }
@@ -88,7 +89,7 @@ view Caption() {
   >
     <p role="status">{@message}</p>
     if game.outcome.is_meeting() {
-      <button class="primary" autofocus on.click={game.undo()}>"Take it back"</button>
+      <button class="primary" autofocus on.click={keys.undo()}>"Take it back"</button>
     }
   </div>
 }
@@ -106,7 +107,7 @@ view WishList() {
 
 view Tools() {
   <div class="tools">
-    <button disabled={not game.can_undo} on.click={game.undo()}>
+    <button disabled={not game.can_undo} on.click={keys.undo()}>
       <Icon name={icons.undo_2}/>"Undo"
     </button>
     <button disabled={game.moves == 0} on.click={game.restart()}>
