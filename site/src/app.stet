@@ -1,5 +1,4 @@
 import icons { Icon }
-import router
 import widgets/dialog
 import widgets/shortcuts
 import widgets/toasts
@@ -37,21 +36,6 @@ claim never uses Storage.set except [
 claim before saving.remove_floor(_) { dialog.confirm returned true }
 
 var shows_help = false
-
-// Whatever opened a screen may have been far down the last one, and its picture is at the top.
-task show_from_the_top {
-  restart on game.screen, game.visits
-
-  Window.scroll("html", 0, 0)
-}
-
-// After a reload, Back or Forward, the runtime takes a frame to scroll to where the page last was.
-task stay_at_the_top {
-  restart on router.url
-
-  for _ in 0..2 { _ = await Window.next_frame() }
-  Window.scroll("html", 0, 0)
-}
 
 view Page() {
   <main class="dark" on.keydown={keys.press(event)}>

@@ -13,15 +13,13 @@ import ./rules/verdict { MadeFloor, made_hue }
 import ./saved_floors
 import ./saved_trips
 import ./saving
+import ./scrolling
 
 const ticks_a_second = 6.0
 
 pub type Screen = store | replay(Purchase) | birthday | workshop | shelf
 
 pub var screen = Screen.store
-
-// A visit opens its floor anew, even if that's already on the screen.
-pub var visits = 0
 
 pub var venue: Venue = saved_trips.floor_to_resume() else usual_floor()
 
@@ -80,19 +78,26 @@ pub live is_trip_showing = match @screen {
   :birthday | :workshop | :shelf => false
 }
 
+fn open(next: Screen) {
+  if next != @screen { scrolling.to_top() }
+  @screen = next
+}
+
 fn show(place: Venue, next: Screen) {
   if not @errands.has(place.key()) { @errands[place.key()] = saved_trips.load(place) }
   @venue = place
   @name_on_arrival = @made_name
-  @screen = next
+  open(next)
   @time = F64(@trip.last_tick())
   @advice = none
 }
 
 // Goes back to this floor's trip, or begins another if that one has ended in a purchase.
 pub fn visit(place: Venue) {
-  @visits += 1
   show(place, :store)
+
+  // It opens anew, even if the store was already on the screen.
+  scrolling.to_top()
   if @purchase is not none { restart() }
 }
 
@@ -112,12 +117,12 @@ pub fn remove(made: MadeFloor) {
 }
 
 pub fn toggle_birthday() {
-  @screen = if @screen == :birthday { :store } else { :birthday }
+  open(if @screen == :birthday { :store } else { :birthday })
 }
 
-pub fn open_workshop() { @screen = :workshop }
+pub fn open_workshop() { open(:workshop) }
 
-pub fn open_shelf() { @screen = :shelf }
+pub fn open_shelf() { open(:shelf) }
 
 pub fn review(bought: Purchase) { show(bought.venue, :replay(bought)) }
 
@@ -149,7 +154,7 @@ pub fn steer(direction: Direction) {
 // A key or a button undoes through `keys.undo`, which also stops the keys that are down.
 pub fn undo() {
   was_at_start = @moves == 0
-  @screen = :store
+  open(:store)
   change(it => it.undo())
 
   // A trip that's brought back isn't walked all over again.
@@ -179,5 +184,5 @@ task celebrate {
   run while @screen == :store and @outcome is :bought(_)
 
   await sleep(1800ms)
-  @screen = :replay(@purchase else panic("only a purchase is celebrated"))
+  open(:replay(@purchase else panic("only a purchase is celebrated")))
 }
