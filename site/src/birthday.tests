@@ -1,5 +1,5 @@
 import test_tabs { css, open_tab, wait }
-import ./playing { caption, text_of, walk }
+import ./playing { caption, open_muted_tab, text_of, walk }
 
 with test_tabs
 
@@ -38,11 +38,8 @@ test "the birthday adds up the best trips, and replays any of them" {
 
 test "doing what the hints say finishes every floor in par" {
   set_time_limit(120s)
-  tab = open_tab("/")
+  tab = open_muted_tab()
   tab.set_frame_rate(10)
-
-  // Sound would move this long test to Chromium, where it's several times slower.
-  tab.click("Turn sound off")
   for number in 1..=top_floor {
     for _ in 0..department(number).par {
       tab.press("h")

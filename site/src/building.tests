@@ -1,4 +1,4 @@
-// Helpers for the tests of made floors. A square is its column and row, from 1, as in the ticket.
+// Helpers for the tests of made floors. A square is its column and row, from 1 at the top left.
 import test_tabs { BrowserTab, TabStorageArea, css, in_row, role }
 import ./playing { open_muted_tab, text_of }
 
@@ -89,6 +89,13 @@ pub fn on_shelf(tab: BrowserTab, name: Str, button: Str) {
 pub fn remove_floor(tab: BrowserTab, name: Str) {
   on_shelf(tab, name, "Remove")
   tab.click("Remove it")
+}
+
+// The key that the floor with this name is saved under.
+pub fn key_of(tab: BrowserTab, name: Str) -> Text {
+  tab.stored_keys(:local).first_where(
+    key => key.starts_with("shelf/") and (tab.stored(:local, key) else "").contains(name)
+  ) else panic("{name} isn't saved")
 }
 
 pub fn name_and_moves(tab: BrowserTab) -> Text { text_of(tab, ".panel h2, #moves") }

@@ -22,8 +22,7 @@ test "a trip is still there after a look at another floor" {
 }
 
 test "a second try at a floor is still there after watching the first one's tape" {
-  tab = open_tab("/")
-  tab.click("Turn sound off")
+  tab = open_muted_tab()
   walk(tab, "DUULUURRUU")
   tab.click("Floor 1: Perfumery")
   walk(tab, "UU")
@@ -39,8 +38,7 @@ test "a second try at a floor is still there after watching the first one's tape
 test "wherever the player goes, a trip changes only by a move, Undo or Restart in its store" {
   set_time_limit(120s)
   var dice = random.new(each(0..8)), made = [0, 0, 0], thrown_away = [0, 0, 0]
-  tab = open_tab("/")
-  tab.click("Turn sound off")
+  tab = open_muted_tab()
   for key in "wwawwddww".chars { tab.press("{key}") }
   tab.click("Floor 2: Knitwear")
   for key in "wwwdwwwaa".chars { tab.press("{key}") }

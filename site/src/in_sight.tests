@@ -1,7 +1,7 @@
 // A replay or a floor opens with its whole picture on a phone's screen.
 import test_tabs { BrowserTab, becomes_true, css, open_blank_tab, role, wait }
 import ./building { on_shelf, paint_nearer_teapots, paint_tea_floor, play_tea_floor }
-import ./playing { hurry, play_on, text_of }
+import ./playing { hurry, mute, play_on, text_of }
 
 with test_tabs
 
@@ -16,7 +16,7 @@ fn open_phone(size: (Int, Int)) -> Phone {
   // Otherwise the monitor is flat as it switches on, and would fit anywhere.
   tab.set_reduced_motion(true)
   tab.visit("/")
-  tab.click("Turn sound off")
+  mute(tab)
   Phone { tab, width: size.0, height: size.1 }
 }
 

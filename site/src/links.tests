@@ -48,8 +48,7 @@ test "a bad link brings a message, floor 1 and an empty shelf" {
 }
 
 test "a linked floor's trip outlasts a reload, and the link is forgotten on another floor" {
-  tab = open_tab(tea_link)
-  tab.click("Turn sound off")
+  tab = open_muted_tab(address: tea_link)
   hurry(tab, "UU")
   tab.reload()
   expect name_and_moves(tab) == "Tea|2"

@@ -2,9 +2,11 @@
 import test_tabs { BrowserTab, css, open_tab, wait }
 
 // Sound would move a test to Chromium, where it's several times slower.
-pub fn open_muted_tab() -> BrowserTab {
-  tab = open_tab("/")
-  tab.click("Turn sound off")
+pub fn mute(tab: BrowserTab) { tab.click("Turn sound off") }
+
+pub fn open_muted_tab(address: Str = "/") -> BrowserTab {
+  tab = open_tab(address)
+  mute(tab)
   tab
 }
 
@@ -53,4 +55,14 @@ pub fn stars_on(tab: BrowserTab, number: Int) -> Int {
   text_of(tab, "nav button:nth-child({number}) .stars").char_count()
 }
 
-pub fn is_warned(tab: BrowserTab) -> Bool { tab.has_text(css("body"), "couldn't be saved") }
+// Whether the tab says that something, such as the "shelf", couldn't be saved.
+pub fn is_warned(tab: BrowserTab, about: Str = "") -> Bool {
+  tab.has_text(css("body"), "{about} couldn't be saved")
+}
+
+// Takes these steps with the browser refusing every save.
+pub fn while_full(tab: BrowserTab, steps: fn(), is_full: Bool = true) {
+  tab.set_storage_full(is_full)
+  steps()
+  tab.set_storage_full(false)
+}

@@ -1,6 +1,6 @@
 import random
 import test_tabs { BrowserTab, TabStorageArea, css, open_tab, wait }
-import ./playing { is_warned, play_on, stars_on, text_of, walk }
+import ./playing { is_warned, open_muted_tab, play_on, stars_on, text_of, walk, while_full }
 
 with test_tabs
 
@@ -51,16 +51,17 @@ test "a saved route that's damaged or buys nothing earns no stars" {
 
 test "a floor can be finished when the browser's storage is full" {
   tab = open_tab("/")
-  tab.set_storage_full(true)
-  walk(tab, "UULUURRUU")
-  wait(2s)
+  while_full(tab, () => {
+    walk(tab, "UULUURRUU")
+    wait(2s)
+  })
+
   expect text_of(tab, ".receipt p") == "★★★"
 }
 
 // A browser that's killed comes back with `:local` as it was up to a minute before.
 test "a purchase outlasts a crash of the browser" {
-  tab = open_tab("/")
-  tab.click("Turn sound off")
+  tab = open_muted_tab()
   walk(tab, "UULUURRUU")
   tab.store(:local, "bag", none, is_heard: false)
   tab.reload()
@@ -68,8 +69,7 @@ test "a purchase outlasts a crash of the browser" {
 }
 
 test "one damaged word in the saved text doesn't cost every floor its stars" {
-  tab = open_tab("/")
-  tab.click("Turn sound off")
+  tab = open_muted_tab()
   walk(tab, "UULUURRUU")
   tab.click("Floor 2: Knitwear")
   walk(tab, "DUUURUUULL")
@@ -83,8 +83,7 @@ test "one damaged word in the saved text doesn't cost every floor its stars" {
 test "no mishap to one saved text loses or worsens a best route" {
   set_time_limit(120s)
   var dice = random.new(each(0..8)), stars = [0, 0]
-  tab = open_tab("/")
-  tab.click("Turn sound off")
+  tab = open_muted_tab()
   areas: List<TabStorageArea> = [:local, :unsent]
   for _ in 0..5 {
     before = areas.map(area => Map.of(tab.stored_keys(area), key => (key, tab.stored(area, key))))
@@ -108,8 +107,7 @@ test "no mishap to one saved text loses or worsens a best route" {
 
 test "routes that only one copy has are in both after the next purchase" {
   (area, key) = each((TabStorageArea.local, "bag"), (TabStorageArea.unsent, "spare_bag"))
-  tab = open_tab("/")
-  tab.click("Turn sound off")
+  tab = open_muted_tab()
   tab.store(area, key, perfume_in_par)
   tab.click("Floor 2: Knitwear")
   walk(tab, "DUUURUUULL")
@@ -119,11 +117,8 @@ test "routes that only one copy has are in both after the next purchase" {
 }
 
 test "a purchase that couldn't be saved outlasts another tab's, and is saved with the next" {
-  (first, second) = (open_tab("/"), open_tab("/"))
-  first.click("Turn sound off")
-  first.set_storage_full(true)
-  play_on(first, 1, "UULUURUUR")
-  first.set_storage_full(false)
+  (first, second) = (open_muted_tab(), open_tab("/"))
+  while_full(first, () => play_on(first, 1, "UULUURUUR"))
   play_on(second, 2, "UUURUUULL")
   expect [1, 2].map(number => stars_on(first, number)) == [3, 3]
   expect [1, 2].map(number => stars_on(second, number)) == [0, 3]
@@ -140,17 +135,14 @@ test "a purchase that couldn't be saved outlasts another tab's, and is saved wit
 test "whenever storage fills up, a tab keeps its purchases, and saves them with its next" {
   set_time_limit(120s)
   var dice = random.new(each(0..6)), stored = [0, 0], earned = [[0, 0], [0, 0]]
-  tabs = [open_tab("/"), open_tab("/")]
-  tabs[0].click("Turn sound off")
+  tabs = [open_muted_tab(), open_tab("/")]
   for round in 0..8 {
     (who, index, is_full) = (dice.below(2), dice.below(2), dice.below(2) == 0)
 
     // The early routes are long ones, so that later ones have something to beat.
     stars = 1 + dice.below(1 + round / 3)
     route = "D".repeat([5, 1, 0][stars - 1]) + ["UULUURUUR", "UUURUUULL"][index]
-    tabs[who].set_storage_full(is_full)
-    play_on(tabs[who], index + 1, route)
-    tabs[who].set_storage_full(false)
+    while_full(tabs[who], () => play_on(tabs[who], index + 1, route), is_full: is_full)
     earned[who][index] = max(earned[who][index], stars)
     if not is_full {
       for i in 0..2 { stored[i] = max(stored[i], earned[who][i]) }
@@ -178,12 +170,9 @@ fn tape_ends_going_up(tab: BrowserTab) -> Bool {
 }
 
 test "of an unsaved route and a saved one that's as short, the newer is kept" {
-  (first, second, is_unsaved_newer) = (open_tab("/"), open_tab("/"), each(true, false))
-  first.click("Turn sound off")
+  (first, second, is_unsaved_newer) = (open_muted_tab(), open_tab("/"), each(true, false))
   if is_unsaved_newer { play_on(second, 1, "UULUURUUR") }
-  first.set_storage_full(true)
-  play_on(first, 1, "UULUURRUU")
-  first.set_storage_full(false)
+  while_full(first, () => play_on(first, 1, "UULUURRUU"))
   if not is_unsaved_newer { play_on(second, 1, "UULUURUUR") }
   play_on(second, 2, "UUURUUULL")
   expect tape_ends_going_up(first) == is_unsaved_newer
@@ -192,11 +181,8 @@ test "of an unsaved route and a saved one that's as short, the newer is kept" {
 }
 
 test "a late save keeps a route that the tab never heard of" {
-  tab = open_tab("/")
-  tab.click("Turn sound off")
-  tab.set_storage_full(true)
-  play_on(tab, 2, "UUURUUULL")
-  tab.set_storage_full(false)
+  tab = open_muted_tab()
+  while_full(tab, () => play_on(tab, 2, "UUURUUULL"))
   (area, key) = each((TabStorageArea.local, "bag"), (TabStorageArea.unsent, "spare_bag"))
   tab.store(area, key, perfume_in_par, is_heard: false)
   play_on(tab, 3, "UUURULURDDR")
@@ -206,8 +192,7 @@ test "a late save keeps a route that the tab never heard of" {
 }
 
 test "a purchase sets an unreadable save aside, and says nothing of it" {
-  tab = open_tab("/")
-  tab.click("Turn sound off")
+  tab = open_muted_tab()
   tab.store(:local, "bag", "][")
   tab.reload()
   play_on(tab, 1, "UULUURUUR")

@@ -1,20 +1,14 @@
 import random
-import test_tabs { BrowserTab, TabStorageArea, css, open_tab }
+import test_tabs { TabStorageArea, open_tab }
 import ./building {
-  name_and_moves, on_shelf, play_pair_floor, play_tea_floor, remove_floor, shelf_of,
+  key_of, name_and_moves, on_shelf, play_pair_floor, play_tea_floor, remove_floor, shelf_of,
 }
-import ./playing { hurry, is_warned, open_muted_tab, play_on, stars_on }
+import ./playing { hurry, is_warned, open_muted_tab, play_on, stars_on, while_full }
 import ./rules/design { Design }
 
 with test_tabs
 
 const copies: [TabStorageArea] = [:local, :unsent]
-
-fn key_of(tab: BrowserTab, name: Str) -> Text {
-  tab.stored_keys(:local).first_where(
-    key => key.starts_with("shelf/") and (tab.stored(:local, key) else "").contains(name)
-  ) else panic("{name} isn't saved")
-}
 
 test "a floor is left out only if both its copies are damaged, and costs no other" {
   tab = open_muted_tab()
@@ -65,12 +59,13 @@ test "a trip's text gives no moves on another floor, even a floor that it could 
 
 test "an unsaved floor and its purchase stay in their tab, until any later purchase saves them" {
   (first, second) = (open_muted_tab(), open_tab("/"))
-  first.set_storage_full(true)
-  play_tea_floor(first)
-  hurry(first, "UUUU")
-  first.set_storage_full(false)
+  while_full(first, () => {
+    play_tea_floor(first)
+    hurry(first, "UUUU")
+  })
+
   play_pair_floor(second)
-  expect first.has_text(css("body"), "shelf couldn't be saved")
+  expect is_warned(first, about: "shelf")
   expect shelf_of(first).sorted() == ["Pair Par 3 ☆☆☆", "Tea Par 4 ★★★"]
   expect shelf_of(second) == ["Pair Par 3 ☆☆☆"]
   match each(0..3) {
@@ -82,7 +77,7 @@ test "an unsaved floor and its purchase stay in their tab, until any later purch
     }
   }
 
-  expect not first.has_text(css("body"), "shelf couldn't be saved")
+  expect not is_warned(first, about: "shelf")
   expect shelf_of(second).has("Tea Par 4 ★★★")
 }
 
@@ -92,9 +87,7 @@ test "an unsaved name stays in its tab, until a purchase on one of the twelve sa
   hurry(first, "UUUU")
   first.click("The Workshop")
   first.type("Name", "Chai")
-  first.set_storage_full(true)
-  first.click("Play")
-  first.set_storage_full(false)
+  while_full(first, () => first.click("Play"))
   expect is_warned(first) and shelf_of(first) == ["Chai Par 4 ★★★"]
   expect shelf_of(second) == ["Tea Par 4 ★★★"]
   play_on(first, 1, "UULUURUUR")
@@ -104,9 +97,7 @@ test "an unsaved name stays in its tab, until a purchase on one of the twelve sa
 test "removing a floor is saved at once, and leaves another that's unsaved waiting" {
   (first, second) = (open_muted_tab(), open_tab("/"))
   play_pair_floor(first)
-  first.set_storage_full(true)
-  play_tea_floor(first)
-  first.set_storage_full(false)
+  while_full(first, () => play_tea_floor(first))
   remove_floor(first, "Pair")
   expect is_warned(first) and shelf_of(first) == ["Tea Par 4 ☆☆☆"] and shelf_of(second).is_empty()
 }
@@ -114,11 +105,12 @@ test "removing a floor is saved at once, and leaves another that's unsaved waiti
 test "a purchase on a made floor saves one of the twelve's that was waiting" {
   tab = open_muted_tab()
   play_tea_floor(tab)
-  tab.set_storage_full(true)
-  hurry(tab, "U")
-  expect not is_warned(tab)
-  play_on(tab, 1, "UULUURUUR")
-  tab.set_storage_full(false)
+  while_full(tab, () => {
+    hurry(tab, "U")
+    expect not is_warned(tab)
+    play_on(tab, 1, "UULUURUUR")
+  })
+
   on_shelf(tab, "Tea", "Play")
   hurry(tab, "UUU")
   tab.reload()
@@ -169,9 +161,8 @@ test "whenever storage fills up, two tabs lose no stars on made floors or on the
     tab = tabs[who]
     if index < 2 { on_shelf(tab, ["Pair", "Tea"][index], "Play") } else { play_on(tab, 1, "") }
     tab.press("r")
-    tab.set_storage_full(is_full)
-    hurry(tab, "D".repeat([5, 1, 0][stars - 1]) + ["UUU", "UUUU", "UULUURUUR"][index])
-    tab.set_storage_full(false)
+    route = "D".repeat([5, 1, 0][stars - 1]) + ["UUU", "UUUU", "UULUURUUR"][index]
+    while_full(tab, () => hurry(tab, route), is_full: is_full)
     waiting[who][index] = max(waiting[who][index], stars)
     if not is_full {
       for i in 0..3 { kept[i] = max(kept[i], waiting[who][i]) }

@@ -2,6 +2,7 @@ import random
 import test_tabs { BrowserTab, open_tab }
 import ./playing {
   caption, go_to_floor, hurry, is_warned, open_muted_tab, play_on, stands_on, stars_on, text_of,
+  while_full,
 }
 
 with test_tabs
@@ -53,10 +54,12 @@ test "when a trip can't be saved, play goes on quietly, and no older trip comes 
   tab = open_muted_tab()
   play_on(tab, 2, "U")
   play_on(tab, 3, "UU")
-  tab.set_storage_full(true)
-  tab.press(key)
-  expect moves_on(tab, 3) == moves and not is_warned(tab)
-  tab.reload()
+  while_full(tab, () => {
+    tab.press(key)
+    expect moves_on(tab, 3) == moves and not is_warned(tab)
+    tab.reload()
+  })
+
   expect moves_on(tab, 3) == 0 and moves_on(tab, 2) == 1
 }
 

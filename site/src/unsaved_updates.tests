@@ -1,17 +1,15 @@
 // Updates that there's no room to save.
-import test_tabs { BrowserTab, TabStorageArea, css, open_tab, wait }
+import test_tabs { BrowserTab, TabStorageArea, open_tab, wait }
 import ./building {
   card_on_offer, copied_address, fill_storage, make_room, on_shelf, paint, paint_nearer_teapots,
   play_tea_floor, remove_floor, shelf_of, start_from,
 }
-import ./playing { caption, hurry, open_muted_tab, play_on, stars_on }
+import ./playing { caption, hurry, is_warned, open_muted_tab, play_on, stars_on, while_full }
 import ./rules/design { Design }
 
 with test_tabs
 
 const update = "Update and play"
-
-fn is_warned(tab: BrowserTab) -> Bool { tab.has_text(css("body"), "shelf couldn't be saved") }
 
 test "after an update with storage really full, a reload finds one card, which is the draft's" {
   set_time_limit(120s)
@@ -20,7 +18,7 @@ test "after an update with storage really full, a reload finds one card, which i
   paint_nearer_teapots(tab)
   fill_storage(tab, each(0, 600))
   tab.click(update)
-  expect is_warned(tab)
+  expect is_warned(tab, about: "shelf")
   tab.reload()
   expect shelf_of(tab) == ["Tea Par 4 ☆☆☆"] and card_on_offer(tab) == "Tea"
   expect caption(tab).starts_with("Par is 2.")
@@ -31,10 +29,14 @@ test "Save again saves the update along with the draft's card" {
   tab = open_muted_tab()
   play_tea_floor(tab)
   paint_nearer_teapots(tab)
-  is_real = each(true, false)
-  if is_real { fill_storage(tab, 0) } else { tab.set_storage_full(true) }
-  tab.click(update)
-  if is_real { make_room(tab) } else { tab.set_storage_full(false) }
+  if each(true, false) {
+    fill_storage(tab, 0)
+    tab.click(update)
+    make_room(tab)
+  } else {
+    while_full(tab, () => tab.click(update))
+  }
+
   tab.click("Save again")
   tab.reload()
   expect shelf_of(tab) == ["Tea Par 2 ☆☆☆"] and card_on_offer(tab) is none
@@ -61,7 +63,7 @@ test "however little room there is, an update is all saved, or else nothing is" 
   for spare in 0..=1500 by 100 {
     fill_storage(first, spare)
     first.click(update)
-    if not is_warned(first) { break }
+    if not is_warned(first, about: "shelf") { break }
     expect saved_shelf(first) == before and shelf_of(second) == ["Tea Par 4 {stars}"]
     first.reload()
     expect card_on_offer(first) == "Tea"
@@ -72,12 +74,6 @@ test "however little room there is, an update is all saved, or else nothing is" 
   expect card_on_offer(first) is none
   paint(first, "robot", 1, 1)
   expect card_on_offer(first) == "Tea"
-}
-
-fn while_full(tab: BrowserTab, steps: fn()) {
-  tab.set_storage_full(true)
-  steps()
-  tab.set_storage_full(false)
 }
 
 // The card is "Tea" with par 4 in storage, and "Quick" with par 2 in this tab.
@@ -158,7 +154,7 @@ test "an update that's saved late brings a draft that couldn't be saved either" 
 test "removing a card whose update is unsaved takes it off the saved shelf too" {
   tab = open_with_unsaved_update()
   while_full(tab, () => remove_floor(tab, "Quick"))
-  expect not is_warned(tab)
+  expect not is_warned(tab, about: "shelf")
   tab.reload()
   expect shelf_of(tab).is_empty()
 }
@@ -200,7 +196,7 @@ test "an unsaved update that another tab overtakes changes no card, in either ta
   shelf = rival.shelf.replace("Par 2 ☆☆☆", if has_won { "Par 2 ★★★" } else { "Par 2 ☆☆☆" })
   expect shelf_of(first).join(", ") == shelf
   first.click("Save again")
-  expect not is_warned(first) and shelf_of(second).join(", ") == shelf
+  expect not is_warned(first, about: "shelf") and shelf_of(second).join(", ") == shelf
   expect (card_of_draft(first, 1) else "") == rival.card
 }
 

@@ -2,11 +2,11 @@
 import random
 import test_tabs { css, open_tab }
 import ./building {
-  card_on_offer, copied_address, name_and_moves, on_shelf, open_workshop, paint,
+  card_on_offer, copied_address, key_of, name_and_moves, on_shelf, open_workshop, paint,
   paint_nearer_teapots, play_pair_floor, play_tea_floor, remove_floor, shelf_of, start_from,
   tile_at,
 }
-import ./playing { caption, go_to_floor, hurry, open_muted_tab, text_of }
+import ./playing { caption, go_to_floor, hurry, is_warned, open_muted_tab, text_of, while_full }
 
 with test_tabs
 
@@ -196,7 +196,7 @@ test "two tabs share the draft's card" {
 test "a draft that was saved before there were cards opens with none" {
   tab = open_muted_tab()
   play_tea_floor(tab)
-  key = tab.stored_keys(:local).first_where(it => it.starts_with("shelf/")) else panic("no floor")
+  key = key_of(tab, "Tea")
   tab.store(:local, "draft", `{"code":"` + key.replace("shelf/", "") + `","name":"Old"}`)
   tab.reload()
   tab.click("The Workshop")
@@ -245,7 +245,8 @@ test "an update leaves the old floor's stars and trip to it, for when it comes b
 test "a tab that has missed another's change to the shelf updates nothing" {
   tab = open_muted_tab()
   play_tea_floor(tab)
-  [tea] = tab.stored_keys(:local).filter(it => it.starts_with("shelf/")) else panic("no floor")
+  tea = key_of(tab, "Tea")
+  expect tab.stored_keys(:local).count(key => key.starts_with("shelf/")) == 1
   tab.click("The Workshop")
   paint(tab, "robot", 1, 1)
   tab.click("Copy link")
@@ -325,10 +326,8 @@ test "an update that can't be saved stays in its tab, and the saved card stays a
   (route, stars) = each(("", "☆☆☆"), ("UUUU", "★★★"))
   hurry(first, route)
   paint_nearer_teapots(first)
-  first.set_storage_full(true)
-  first.click(update)
-  first.set_storage_full(false)
-  expect first.has_text(css("body"), "shelf couldn't be saved")
+  while_full(first, () => first.click(update))
+  expect is_warned(first, about: "shelf")
   expect shelf_of(first) == ["Tea Par 2 ☆☆☆"] and shelf_of(second) == ["Tea Par 4 {stars}"]
   if each(true, false) {
     first.reload()
@@ -336,7 +335,7 @@ test "an update that can't be saved stays in its tab, and the saved card stays a
   } else {
     on_shelf(first, "Tea", "Play")
     hurry(first, "UU")
-    expect not first.has_text(css("body"), "shelf couldn't be saved")
+    expect not is_warned(first, about: "shelf")
     expect shelf_of(second) == ["Tea Par 2 ★★★"]
   }
 }
@@ -345,7 +344,7 @@ test "an update holds even if one copy of the old floor has missed it" {
   tab = open_muted_tab()
   play_tea_floor(tab)
   hurry(tab, "UUUU")
-  key = tab.stored_keys(:local).first_where(it => it.starts_with("shelf/")) else panic("no floor")
+  key = key_of(tab, "Tea")
   before = tab.stored(:local, key)
   paint_nearer_teapots(tab)
   tab.click(update)

@@ -1,5 +1,5 @@
 import test_tabs { BrowserTab, css, open_tab, wait }
-import ../playing { play_on, stands_on, text_of, walk }
+import ../playing { open_muted_tab, play_on, stands_on, text_of, walk }
 
 with test_tabs
 
@@ -47,8 +47,7 @@ test "each near miss is listed, and choosing one stops the tape there" {
 // nearest at tick 27, on the squares (5, 0) and (6, 1), which is neither its first tick nor its
 // last.
 test "a long trip's near misses are each named, measured and marked where they're closest" {
-  tab = open_tab("/")
-  tab.click("Turn sound off")
+  tab = open_muted_tab()
   tab.click("Floor 12: Patisserie")
   walk(tab, "LUURURRDDLURURRDDDRDDRURDLLL")
   wait(4s)
@@ -66,8 +65,7 @@ test "a long trip's near misses are each named, measured and marked where they'r
 }
 
 test "left to play, the tape holds where each near miss is closest, and nowhere else" {
-  tab = open_tab("/")
-  tab.click("Turn sound off")
+  tab = open_muted_tab()
   walk(tab, "LRUULUURRRLUU")
   wait(1500ms)
   var shown = List<Text>()
@@ -115,9 +113,8 @@ test "undoing a purchase goes back to the store, and stays there" {
 // The twins' halfway point is the same in the last two near misses of this trip.
 test "two near misses in one place both have their numbers showing" {
   set_time_limit(120s)
-  tab = open_tab("/")
+  tab = open_muted_tab()
   tab.set_frame_rate(10)
-  tab.click("Turn sound off")
   tab.click("Floor 12: Patisserie")
   walk(tab, "LUURURRDDLURURRDDDRDDRURDLLL")
   wait(4s)
@@ -127,8 +124,7 @@ test "two near misses in one place both have their numbers showing" {
 }
 
 fn watch_tape(number: Int, route: Str) -> BrowserTab {
-  tab = open_tab("/")
-  tab.click("Turn sound off")
+  tab = open_muted_tab()
   play_on(tab, number, route)
   tab.click("The birthday")
   tab.click(css(".recorded"))

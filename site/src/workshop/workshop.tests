@@ -2,7 +2,9 @@ import test_tabs { css, open_tab, role, wait }
 import ../building {
   count_of, open_workshop, paint, paint_tea_floor, shelf_of, square, start_from, tile_at,
 }
-import ../playing { caption, go_to_floor, hurry, open_muted_tab, play_on, stars_on, text_of }
+import ../playing {
+  caption, go_to_floor, hurry, open_muted_tab, play_on, stars_on, text_of, while_full,
+}
 
 with test_tabs
 
@@ -99,8 +101,7 @@ test "a damaged draft is a blank, which can be painted even when storage is full
   tab = open_workshop()
   tab.store(:local, "draft", each("][", `{"code":"AAAA","name":""}`))
   expect count_of(tab, "carpet") == 104
-  tab.set_storage_full(true)
-  paint_tea_floor(tab)
+  while_full(tab, () => paint_tea_floor(tab))
   expect caption(tab).starts_with("Par is 4.")
 }
 
