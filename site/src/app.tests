@@ -1,5 +1,6 @@
-import test_tabs { BrowserTab, becomes_true, css, open_tab, role, wait }
+import test_tabs { becomes_true, css, open_tab, role, wait }
 import ./building { on_shelf, open_workshop, paint, play_tea_floor, start_from }
+import ./phones { Phone }
 import ./playing { go_to_floor, hurry, text_of, walk }
 
 with test_tabs
@@ -48,19 +49,10 @@ test "each screen fits a phone, with the store and its pad both in sight" {
   expect not tab.overflows_horizontally(css("html"))
 }
 
-fn is_in_window(tab: BrowserTab, selector: Str, width: F64, height: F64) -> Bool {
-  tab.bounding_boxes(css(selector)).all(
-    box => box.x >= 0.0
-      and box.y >= 0.0
-      and box.x + box.width <= width
-      and box.y + box.height <= height
-  )
-}
-
 test "on a phone that's on its side, the store, its caption and its pad all fit" {
   set_time_limit(120s)
   tab = open_workshop()
-  tab.resize(844, 390)
+  phone = Phone(tab, 844, 390)
   start_from(tab, "Floor 7: Toys")
   paint(tab, "umbrella", 1, 1)
   tab.type("Name", "W".repeat(24))
@@ -70,12 +62,7 @@ test "on a phone that's on its side, the store, its caption and its pad all fit"
   for step in 0..3 {
     if step == 1 { go_to_floor(tab, 1) }
     if step == 2 { walk(tab, "R") }
-    expect is_in_window(
-      tab,
-      "main, header button, .scene, .caption p, .wishes, .steering button",
-      844.0,
-      390.0,
-    )
+    expect phone.shows_all_of("main, header button, .scene, .caption p, .wishes, .steering button")
     parts = tab.bounding_boxes(css("header, .scene, .caption p, .wishes, .pad, .tools"))
     expect parts.all(part => parts.count(other => other.overlaps(part)) == 1)
     expect tab.bounding_box(css(".scene")).height > 280.0
@@ -85,8 +72,8 @@ test "on a phone that's on its side, the store, its caption and its pad all fit"
 test "on a phone, the Workshop is all in sight, and its buttons and the shelf's suit a finger" {
   set_time_limit(120s)
   tab = open_workshop()
-  tab.resize(390, 800)
-  expect is_in_window(tab, ".board, .caption, .panel input, .panel button", 390.0, 800.0)
+  phone = Phone(tab, 390, 800)
+  expect phone.shows_all_of(".board, .caption, .panel input, .panel button")
   expect tab.bounding_boxes(css(".brushes input, .panel button"))
     .all(box => min(box.width, box.height) >= 44.0)
   play_tea_floor(tab, name: "W".repeat(24))
@@ -101,22 +88,17 @@ test "on a phone, the Workshop is all in sight, and its buttons and the shelf's 
   expect not tab.overflows_horizontally(css("html, .shelf li"))
   expect tab.bounding_boxes(css(".shelf button")).all(box => min(box.width, box.height) >= 44.0)
   on_shelf(tab, "W".repeat(24), "Play")
-  expect is_in_window(tab, "header, .scene, .pad", 390.0, 800.0)
+  expect phone.shows_all_of("header, .scene, .pad")
 }
 
 test "on a phone, Update and play is in sight beside Play, however long its card's name is" {
   set_time_limit(120s)
   tab = open_workshop()
-  tab.resize(390, 800)
+  phone = Phone(tab, 390, 800)
   play_tea_floor(tab, name: each("W", "🎁", "﷽").repeat(24))
   tab.click("The Workshop")
   paint(tab, "robot", 1, 1)
-  expect is_in_window(
-    tab,
-    ".board, .caption, .panel input, .panel button, #card-name",
-    390.0,
-    800.0,
-  )
+  expect phone.shows_all_of(".board, .caption, .panel input, .panel button, #card-name")
   buttons = tab.bounding_boxes(css(".onward button"))
   expect buttons.size == 3 and not tab.overflows_horizontally(css("html, .onward button"))
   expect buttons.all(box => box.y == buttons[0].y and min(box.width, box.height) >= 44.0)

@@ -1,42 +1,19 @@
 // A replay or a floor opens with its whole picture on a phone's screen.
-import test_tabs { BrowserTab, becomes_true, css, open_blank_tab, role, wait }
-import ./building { on_shelf, paint_nearer_teapots, paint_tea_floor, play_tea_floor }
-import ./playing { hurry, mute, play_on, text_of }
+import test_tabs { becomes_true, css, role, wait }
+import ./building {
+  copied_address, on_shelf, paint_nearer_teapots, paint_tea_floor, play_tea_floor,
+}
+import ./phones { Phone, open_touch_phone }
+import ./playing { hurry, play_on, text_of }
 
 with test_tabs
-
-data Phone { tab: BrowserTab, width: Int, height: Int }
-
-fn open_phone(size: (Int, Int)) -> Phone {
-  tab = open_blank_tab()
-  tab.add_touch_screen()
-  tab.resize(size.0, size.1)
-  tab.set_frame_rate(10)
-
-  // Otherwise the monitor is flat as it switches on, and would fit anywhere.
-  tab.set_reduced_motion(true)
-  tab.visit("/")
-  mute(tab)
-  Phone { tab, width: size.0, height: size.1 }
-}
 
 const store = ".scene"
 const tape = ".monitor"
 
-fn Phone.shows_all_of(self, picture: Str) -> Bool {
-  box = @tab.bounding_box(css(picture))
-  box.x >= 0.0
-    and box.x + box.width <= F64(@width)
-    and box.y >= 0.0
-    and box.y + box.height <= F64(@height)
-}
-
-// This goes past the end of any page.
-fn Phone.scroll_down(self) { @tab.scroll_by(css("main"), 0.0, 5000.0) }
-
 test "on a phone that's on its side, the replay is all in sight, and Enter leads on" {
   set_time_limit(120s)
-  phone = open_phone(each((667, 375), (740, 360), (844, 390)))
+  phone = open_touch_phone(each((667, 375), (740, 360), (844, 390)))
   tab = phone.tab
   hurry(tab, "UULUURUUR")
   expect becomes_true(10s, () => tab.is_visible("Next floor"))
@@ -52,7 +29,7 @@ test "on a phone that's on its side, the replay is all in sight, and Enter leads
 
 test "on an upright phone, a tape or a floor that's low on the birthday opens in sight" {
   set_time_limit(120s)
-  phone = open_phone(each((390, 800), (390, 664), (320, 568)))
+  phone = open_touch_phone(each((390, 800), (390, 664), (320, 568)))
   tab = phone.tab
   play_on(tab, 12, "LUURURRDDLURURRDDDRDDRURDLLL")
   for (number, picture) in [(12, tape), (11, store)] {
@@ -64,88 +41,99 @@ test "on an upright phone, a tape or a floor that's low on the birthday opens in
   }
 }
 
-// Presses a button without scrolling back to it, as a key can.
-fn Phone.choose(self, button: Str) {
+// These act from the bottom of the page. A button is pressed without scrolling back to it, as it
+// can be by a key.
+fn Phone.choose(self, target: Str) {
   @scroll_down()
-  @tab.fire_event(button, "click")
+  @tab.fire_event(target, "click")
 }
+
+fn Phone.press(self, key: Str) {
+  @scroll_down()
+  @tab.press(key)
+}
+
+fn Phone.buy_and_watch(self, route: Str) {
+  hurry(@tab, route)
+  @scroll_down()
+  expect becomes_true(10s, () => @tab.count(css(tape)) == 1)
+}
+
+fn button(label: Str) -> Text { role(:button, label) }
 
 // A name this wide would take many lines.
 const wide_name = "﷽".repeat(24)
 
 test "every way to open a floor or a replay shows all of it, however far the page was scrolled" {
   set_time_limit(120s)
-  phone = open_phone(each((320, 568), (667, 375), (932, 430)))
+  phone = open_touch_phone(each((320, 568), (667, 375), (932, 430)))
   tab = phone.tab
-  var lost = List<Text>()
 
   // Floor 1's trip ends in a meeting, whose button takes the focus.
-  for (steps, picture) in [
-    ("walk R, Floor 2: Knitwear, Floor 1: Perfumery", store),
-    ("Floor 1: Perfumery", store),
-    ("The birthday, The birthday", store),
-    ("reload", store),
-    ("key r, walk UULUURUUR, wait", tape),
-    ("key z", store),
-    ("walk R, wait, key r", store),
-    ("walk UULUURUUR, wait, Try again", store),
-    ("The birthday, .recorded", tape),
-    ("Next floor", store),
-    ("The birthday, .tapes button:last-child", store),
-    ("build, Play", store),
-    ("walk UUUU, wait", tape),
-    ("To the shelf, Watch", tape),
-    ("The shelf, Copy link, Play", store),
-    ("link", store),
-    ("forward", store),
-    ("repaint, Update and play", store),
-  ] {
-    for step in steps.split_text(", ") { phone.take_step(step) }
-    if not phone.shows_all_of(picture) { lost.push(steps) }
-  }
+  hurry(tab, "R")
+  phone.choose(button("Floor 2: Knitwear"))
+  phone.choose(button("Floor 1: Perfumery"))
+  expect phone.shows_all_of(store)
+  phone.choose(button("Floor 1: Perfumery"))
+  expect phone.shows_all_of(store)
+  for _ in 0..2 { phone.choose(button("The birthday")) }
+  expect phone.shows_all_of(store)
+  phone.scroll_down()
+  tab.reload()
+  wait(300ms)
+  expect phone.shows_all_of(store)
 
-  expect lost == [] and text_of(tab, "#par") == "2"
-}
+  // These lead to a replay, and back from it.
+  phone.press("r")
+  phone.buy_and_watch("UULUURUUR")
+  expect phone.shows_all_of(tape)
+  phone.press("z")
+  expect phone.shows_all_of(store)
+  phone.buy_and_watch("R")
+  phone.press("r")
+  expect phone.shows_all_of(store)
+  phone.buy_and_watch("UULUURUUR")
+  phone.choose(button("Try again"))
+  expect phone.shows_all_of(store)
 
-fn Phone.take_step(self, step: Str) {
-  match step.cut(' ') {
-    ("walk", some(route)) => hurry(@tab, route)
-    ("key", some(key)) => {
-      @scroll_down()
-      @tab.press(key)
-    }
-    ("wait", _) => {
-      @scroll_down()
-      expect becomes_true(10s, () => @tab.count(css(tape)) == 1)
-    }
-    ("reload", _) => {
-      @scroll_down()
-      @tab.reload()
-      wait(300ms)
-    }
-    ("forward", _) => {
-      @scroll_down()
-      @tab.back()
-      @tab.forward()
-      wait(300ms)
-    }
-    ("link", _) => {
-      @scroll_down()
-      @tab.visit("/#{@tab.copied()?.cut('#').1 else panic("no link was copied")}")
-    }
-    ("build", _) => {
-      @tab.click("The Workshop")
-      paint_tea_floor(@tab)
-      @tab.paste("Name", wide_name)
-    }
-    ("repaint", _) => paint_nearer_teapots(@tab)
-    else => @choose(if step.starts_with(".") { css(step) } else { role(:button, step) })
-  }
+  // These go by way of the birthday.
+  phone.choose(button("The birthday"))
+  phone.choose(css(".recorded"))
+  expect phone.shows_all_of(tape)
+  phone.choose(button("Next floor"))
+  expect phone.shows_all_of(store)
+  phone.choose(button("The birthday"))
+  phone.choose(css(".tapes button:last-child"))
+  expect phone.shows_all_of(store)
+
+  // The rest are on a made floor.
+  tab.click("The Workshop")
+  paint_tea_floor(tab)
+  tab.paste("Name", wide_name)
+  phone.choose(button("Play"))
+  expect phone.shows_all_of(store)
+  phone.buy_and_watch("UUUU")
+  expect phone.shows_all_of(tape)
+  for label in ["To the shelf", "Watch"] { phone.choose(button(label)) }
+  expect phone.shows_all_of(tape)
+  for label in ["The shelf", "Copy link", "Play"] { phone.choose(button(label)) }
+  expect phone.shows_all_of(store)
+  phone.scroll_down()
+  tab.visit(copied_address(tab))
+  expect phone.shows_all_of(store)
+  phone.scroll_down()
+  tab.back()
+  tab.forward()
+  wait(300ms)
+  expect phone.shows_all_of(store)
+  paint_nearer_teapots(tab)
+  phone.choose(button("Update and play"))
+  expect phone.shows_all_of(store) and text_of(tab, "#par") == "2"
 }
 
 test "a floor's picture and its replay's fit under the header, on a phone of any size" {
   set_time_limit(120s)
-  phone = open_phone((390, 800))
+  phone = open_touch_phone((390, 800))
   tab = phone.tab
   play_tea_floor(tab, name: wide_name)
   picture = each(store, tape)
@@ -161,8 +149,7 @@ test "a floor's picture and its replay's fit under the header, on a phone of any
   )
   var too_small = List<(Int, Int)>()
   for (width, height) in upright + sideways {
-    tab.resize(width, height)
-    if not Phone { tab, width, height }.shows_all_of(picture) { too_small.push((width, height)) }
+    if not Phone(tab, width, height).shows_all_of(picture) { too_small.push((width, height)) }
   }
 
   expect too_small == []
