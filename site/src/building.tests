@@ -2,6 +2,11 @@
 import test_tabs { BrowserTab, TabStorageArea, css, in_row, role }
 import ./playing { open_muted_tab, text_of }
 
+// The tea floor's link, as it was made by the first version that had links.
+pub const tea_link = "/#floor=ObN_SlRlYQMHAAAAAAAAAAAAAAAAAAAAAAAAAAAAAAAAAAAAAAAAAAAAAAAAAAAAAAAAAQAAAAAADAAAAAAAAAwAAAAAAAAAAAAAAAAAAAAAAAAAAAAAAAAAAAAAAAAAAAAAAAAAAAAAAAAAAAAAAAA"
+
+pub const update = "Update and play"
+
 pub fn open_workshop() -> BrowserTab {
   tab = open_muted_tab()
   tab.click("The Workshop")
@@ -59,7 +64,7 @@ pub fn play_pair_floor(tab: BrowserTab) {
 // Opens the Workshop, and gives the name that "Update and play" is offered with, if it is.
 pub fn card_on_offer(tab: BrowserTab) -> Text? {
   tab.click(role(:button, "The Workshop"))
-  if tab.is_visible("Update and play") { text_of(tab, "#card-name") } else { none }
+  if tab.is_visible(update) { text_of(tab, "#card-name") } else { none }
 }
 
 // On the tea floor, these make par 2, by UU.

@@ -1,7 +1,7 @@
 // A replay or a floor opens with its whole picture on a phone's screen.
 import test_tabs { becomes_true, css, role, wait }
 import ./building {
-  copied_address, on_shelf, paint_nearer_teapots, paint_tea_floor, play_tea_floor,
+  copied_address, on_shelf, paint_nearer_teapots, paint_tea_floor, play_tea_floor, update,
 }
 import ./phones { Phone, open_touch_phone }
 import ./playing { hurry, play_on, text_of }
@@ -127,7 +127,7 @@ test "every way to open a floor or a replay shows all of it, however far the pag
   wait(300ms)
   expect phone.shows_all_of(store)
   paint_nearer_teapots(tab)
-  phone.choose(button("Update and play"))
+  phone.choose(button(update))
   expect phone.shows_all_of(store) and text_of(tab, "#par") == "2"
 }
 

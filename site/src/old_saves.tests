@@ -1,7 +1,7 @@
 // What an earlier version of the page left in the browser still opens. These texts are just as it
 // wrote them, so don't change them to suit a new format.
 import test_tabs { TabStorageArea }
-import ./building { card_on_offer, name_and_moves, paint, shelf_of }
+import ./building { card_on_offer, name_and_moves, paint, shelf_of, update }
 import ./playing { open_muted_tab, stars_on }
 
 with test_tabs
@@ -41,6 +41,6 @@ test "an earlier version's stars, trip, shelf, draft and card all come back" {
   expect name_and_moves(tab) == "Books|4" and stars_on(tab, 1) == 3
   expect shelf_of(tab) == ["Tea Par 2 ☆☆☆"] and card_on_offer(tab) == "Tea"
   for (x, y) in [(1, 1), (4, 6), (10, 6)] { paint(tab, "carpet", x, y) }
-  tab.click("Update and play")
+  tab.click(update)
   expect shelf_of(tab) == ["Tea Par 4 ★★★"]
 }

@@ -2,14 +2,32 @@
 import test_tabs { BrowserTab, TabStorageArea, open_tab, wait }
 import ./building {
   card_on_offer, copied_address, fill_storage, make_room, on_shelf, paint, paint_nearer_teapots,
-  play_tea_floor, remove_floor, shelf_of, start_from,
+  play_tea_floor, remove_floor, shelf_of, start_from, update,
 }
 import ./playing { caption, hurry, is_warned, open_muted_tab, play_on, stars_on, while_full }
 import ./rules/design { Design }
 
 with test_tabs
 
-const update = "Update and play"
+test "an update that can't be saved stays in its tab, and the saved card stays as it was" {
+  (first, second) = (open_muted_tab(), open_tab("/"))
+  play_tea_floor(first)
+  (route, stars) = each(("", "☆☆☆"), ("UUUU", "★★★"))
+  hurry(first, route)
+  paint_nearer_teapots(first)
+  while_full(first, () => first.click(update))
+  expect is_warned(first, about: "shelf")
+  expect shelf_of(first) == ["Tea Par 2 ☆☆☆"] and shelf_of(second) == ["Tea Par 4 {stars}"]
+  if each(true, false) {
+    first.reload()
+    expect shelf_of(first) == ["Tea Par 4 {stars}"] and card_on_offer(first) == "Tea"
+  } else {
+    on_shelf(first, "Tea", "Play")
+    hurry(first, "UU")
+    expect not is_warned(first, about: "shelf")
+    expect shelf_of(second) == ["Tea Par 2 ★★★"]
+  }
+}
 
 test "after an update with storage really full, a reload finds one card, which is the draft's" {
   set_time_limit(120s)

@@ -4,13 +4,12 @@ import test_tabs { css, open_tab }
 import ./building {
   card_on_offer, copied_address, key_of, name_and_moves, on_shelf, open_workshop, paint,
   paint_nearer_teapots, play_pair_floor, play_tea_floor, remove_floor, shelf_of, start_from,
-  tile_at,
+  tile_at, update,
 }
-import ./playing { caption, go_to_floor, hurry, is_warned, open_muted_tab, text_of, while_full }
+import ./playing { caption, go_to_floor, hurry, open_muted_tab, text_of }
 
 with test_tabs
 
-const update = "Update and play"
 const ready = "Par is 4. This floor is ready to play."
 
 fn taken_by(name: Str) -> Text { "{ready} “{name}” has this floor, so Update is disabled." }
@@ -318,26 +317,6 @@ test "a tab that's on the old floor keeps its trip, and a move there puts the fl
   second.reload()
   expect name_and_moves(second) == "Tea|2"
   expect shelf_of(second) == ["Tea Par 4 ★★☆", "Quick tea Par 2 ☆☆☆"]
-}
-
-test "an update that can't be saved stays in its tab, and the saved card stays as it was" {
-  (first, second) = (open_muted_tab(), open_tab("/"))
-  play_tea_floor(first)
-  (route, stars) = each(("", "☆☆☆"), ("UUUU", "★★★"))
-  hurry(first, route)
-  paint_nearer_teapots(first)
-  while_full(first, () => first.click(update))
-  expect is_warned(first, about: "shelf")
-  expect shelf_of(first) == ["Tea Par 2 ☆☆☆"] and shelf_of(second) == ["Tea Par 4 {stars}"]
-  if each(true, false) {
-    first.reload()
-    expect shelf_of(first) == ["Tea Par 4 {stars}"] and card_on_offer(first) == "Tea"
-  } else {
-    on_shelf(first, "Tea", "Play")
-    hurry(first, "UU")
-    expect not is_warned(first, about: "shelf")
-    expect shelf_of(second) == ["Tea Par 2 ★★★"]
-  }
 }
 
 test "an update holds even if one copy of the old floor has missed it" {
