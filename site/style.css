@@ -10,6 +10,12 @@
   --faint: #a9c3c1;
   --line: #ffffff24;
   --panel: #0b2226;
+
+  /* These are widths over heights, for fitting a picture to the window's height. */
+  /* The store's picture is 856 by 546 (scene.stet). It's rounded down, so that the picture fits. */
+  --store-ratio: 1.567;
+  /* The monitor's picture is 800 by 500 (overhead.stet), and it's padded by 2.4% at each side. */
+  --monitor-ratio: 1.68;
 }
 
 body {

@@ -1,6 +1,8 @@
 /* The page is as wide as it can be while the whole store fits in the window's height. */
 main {
-  max-width: max(62rem, (100dvh - 12rem) * 1.57 + 21rem);
+  /* This is the store's width over its height, as --store-ratio is, but rounded up to leave room. */
+  --roomy-store-ratio: 1.57;
+  max-width: max(62rem, (100dvh - 12rem) * var(--roomy-store-ratio) + 21rem);
   margin: 0 auto;
   padding: 0 1rem 1rem;
   background: none;

@@ -1,4 +1,5 @@
 // The game that's being played. A move changes the trip at once, and the picture then catches up.
+import ./frames
 import ./progress
 import ./rules/advice { Advice, advise }
 import ./rules/bag { Purchase }
@@ -168,16 +169,13 @@ pub fn toggle_differences() { @shows_differences = not @shows_differences }
 task catch_up {
   run while @is_moving
 
-  var last_frame = await Window.next_frame()
-  loop {
-    now = await Window.next_frame()
+  await frames.on_each(seconds => {
     goal = F64(@trip.last_tick())
 
     // The further behind the picture is, the faster it goes.
     speed = ticks_a_second + 1.5 * (goal - @time)
-    @time = min(@time + speed * min(now - last_frame, 100.0) / 1000.0, goal)
-    last_frame = now
-  }
+    @time = min(@time + speed * seconds, goal)
+  })
 }
 
 task celebrate {

@@ -10,6 +10,7 @@ import ./rules/listings { Listing }
 import ./rules/trip { Trip }
 import ./rules/verdict { MadeFloor, verdict_on }
 import ./saved_floors
+import ./stars { Stars }
 
 pub view Shelf() {
   <section class="shelf" tabindex="-1">
@@ -48,16 +49,13 @@ view Card(listing: Listing) {
   // A saved floor that would get no par is left out.
   made = @verdict.made_floor() else return
   purchase = if listing.best is some(trip) { Purchase.ending(:made(made), trip) } else { none }
-  stars = purchase?.stars() else 0
 
   <li>
     <div class="plan"><Overhead trip={Trip(@floor)} misses={[]} time={0.0} label="The plan"/></div>
     <div class="facts">
       <h3 dir="auto">{listing.name}</h3>
       <p class="eyebrow">"Par {made.par}"</p>
-      <p class="stars" role="img" aria-label="{stars} of 3 stars">
-        "{"★".repeat(stars)}{"☆".repeat(3 - stars)}"
-      </p>
+      <Stars class="stars" earned={purchase?.stars() else 0}/>
     </div>
     <div class="actions" role="group" aria-label={listing.name}>
       <button class="primary" on.click={game.visit(:made(made))}>

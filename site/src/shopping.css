@@ -2,7 +2,7 @@
 .caption.sold { background: #23663f; }
 
 /* In a low window, the store gives up some width so that it fits under the header. */
-.stage { justify-self: center; width: min(100%, max(19rem, (100dvh - 7.6rem) * 1.567)); }
+.stage { justify-self: center; width: min(100%, max(19rem, (100dvh - 7.6rem) * var(--store-ratio))); }
 
 .wishes {
   margin: 0;
@@ -43,7 +43,7 @@
 @media (orientation: landscape) and (min-width: 640px) and (max-height: 500px) {
   .screen {
     grid-template: "store title tally" auto "store caption caption" minmax(0, 1fr) "store steering steering" auto "wishes steering steering" auto
-      / min((100dvh - 5.6rem) * 1.567, 100vw - 20rem) minmax(0, 1fr) auto;
+      / min((100dvh - 5.6rem) * var(--store-ratio), 100vw - 20rem) minmax(0, 1fr) auto;
     gap: 0.3rem 0.5rem;
     height: calc(100dvh - 3.4rem);
   }

@@ -23,6 +23,6 @@ dl {
 
 dl div { display: flex; justify-content: space-between; }
 dt, dd { margin: 0; color: inherit; font: inherit; }
-p { color: #b9800f; font-size: 1.9rem; line-height: 1.1; }
+.stars { color: #b9800f; font-size: 1.9rem; line-height: 1.1; }
 
 @keyframes print { from { clip-path: inset(0 0 100%); } to { clip-path: inset(0); } }

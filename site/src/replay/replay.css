@@ -1,5 +1,5 @@
 /* In a low window, the monitor gives up some width so that it fits under the header. */
-.stage { grid-template-columns: minmax(0, 1fr); justify-self: center; width: min(100%, max(19rem, (100dvh - 9.6rem) * 1.68)); }
+.stage { grid-template-columns: minmax(0, 1fr); justify-self: center; width: min(100%, max(19rem, (100dvh - 9.6rem) * var(--monitor-ratio))); }
 
 .monitor {
   position: relative;
@@ -81,7 +81,7 @@ li b {
 @media (orientation: landscape) and (min-width: 640px) and (max-height: 500px) {
   .screen {
     grid-template: "monitor transport" auto "monitor panel" 1fr
-      / min((100dvh - 5.4rem) * 1.68, 100vw - 17rem) minmax(0, 1fr);
+      / min((100dvh - 5.4rem) * var(--monitor-ratio), 100vw - 17rem) minmax(0, 1fr);
     gap: 0.3rem 0.5rem;
   }
 

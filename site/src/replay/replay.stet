@@ -1,5 +1,6 @@
 // The screen that follows a purchase, on which the trip is replayed from overhead.
 import icons { Icon }
+import ../frames
 import ../game
 import ../rules/bag { Purchase }
 import ../rules/departments { FloorNumber }
@@ -32,13 +33,9 @@ pub view Replay(purchase: Purchase) {
   task roll {
     run while @is_playing
 
-    var last_frame = await Window.next_frame()
-    loop {
-      now = await Window.next_frame()
-      seconds = min(now - last_frame, 100.0) / 1000.0
+    await frames.on_each(seconds => {
       @tape = @tape.advance(seconds, @misses.map(miss => miss.closest), @last_tick)
-      last_frame = now
-    }
+    })
   }
 
   <div class="screen">
