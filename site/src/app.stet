@@ -11,6 +11,7 @@ import ./help { Help }
 import ./keys
 import ./links { BrowserCopier, Copier, LinkToCopy }
 import ./replay/replay { Replay }
+import ./saved_floors
 import ./saved_trips
 import ./saving
 import ./shelf { Shelf }
@@ -34,6 +35,10 @@ claim never uses Storage.set except [
 
 // A card only leaves the shelf, and a route is only forgotten, once the player has been asked.
 claim before saving.remove_floor(_) { dialog.confirm returned true }
+
+claim before saved_floors.queue(change) {
+  change is not :remove(..) or dialog.confirm returned true
+}
 
 var shows_help = false
 
