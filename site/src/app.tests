@@ -1,9 +1,21 @@
 import test_tabs { becomes_true, css, open_tab, role, wait }
 import ./building { on_shelf, open_workshop, paint, play_tea_floor, start_from }
 import ./phones { Phone }
-import ./playing { go_to_floor, hurry, text_of, walk }
+import ./playing { caption, go_to_floor, hurry, open_muted_tab, text_of, walk }
 
 with test_tabs
+
+test "the example in README.md goes as it says" {
+  tab = open_muted_tab()
+  walk(tab, "UULUURUUR")
+  expect caption(tab) == "Sold: one perfume, twice. Neither suspects a thing."
+  wait(2s)
+  expect text_of(tab, ".receipt :is(dt, dd, p)") == "perfume|× 2|Moves|9|Par|9|★★★"
+  expect text_of(tab, ".incidents :is(h3, span, small)")
+    == "1 near miss|Saved by a display|4.0 paces"
+  tab.press("enter")
+  expect text_of(tab, ".panel hgroup .eyebrow") == "Floor 2"
+}
 
 test "the keys don't steer while the instructions are open" {
   tab = open_tab("/")
