@@ -296,6 +296,25 @@ test "undoing a Start from brings back its own card, even if that card's update 
   expect shelf_of(tab) == ["Rival Par 2 ☆☆☆", "Tea Par 4 ☆☆☆"] and card_of_draft(tab, 1) == "Tea"
 }
 
+test "a card that Undo found by its new floor stays the draft's when that update is dropped" {
+  tab = open_muted_tab()
+  play_tea_floor(tab)
+  paint_nearer_teapots(tab)
+  tab.type("Name", "Rival")
+  tab.click("Play")
+  on_shelf(tab, "Rival", "Copy link")
+  link = copied_address(tab)
+  remove_floor(tab, "Rival")
+  tab.click("The Workshop")
+  start_from(tab, "Shelf: Tea")
+  paint_nearer_teapots(tab)
+  while_full(tab, () => tab.click(update))
+  tab.click("The Workshop")
+  for _ in 0..3 { tab.click("Undo") }
+  _ = open_tab(link)
+  expect shelf_of(tab) == ["Rival Par 2 ☆☆☆", "Tea Par 4 ☆☆☆"] and card_on_offer(tab) == "Tea"
+}
+
 test "an update that's saved late leaves alone a draft that its tab never heard of" {
   tab = open_with_unsaved_update()
   theirs = `{"code":"` + Design.blank().code() + `","name":"Theirs","card":null}`

@@ -2,7 +2,12 @@
 // through all of a tab's updates, so whoever holds one never has to bring it up to date.
 
 // It's the card that had this code once the tab had made this many updates.
-pub type Bookmark { code: Text, updates_before: Size }
+pub type Bookmark {
+  code: Text,
+  updates_before: Size,
+  // The browser had no code for this card when it was marked.
+  pub readonly is_unsaved: Bool = false,
+}
 
 // A card's code before an update and after it. They're the same if the update was dropped.
 pub data Update { from: Text, to: Text }
@@ -51,12 +56,11 @@ pub fn UpdateLog.bookmark_stored(self, code: Text) -> Bookmark {
 pub fn UpdateLog.bookmark(self, code: Text) -> Bookmark {
   claim @shown_code(result) == code
 
-  // One from before the waiting updates is right even if they're dropped. There's no such card for
-  // an update's old floor that has been played again.
+  // One from before the waiting updates is right even if they're dropped.
   earliest = @bookmark_stored(@stored_code(code))
-  if @shown_code(earliest) == code {
-    earliest
-  } else {
-    Bookmark { code, updates_before: @updates.size }
-  }
+  if @shown_code(earliest) == code { return earliest }
+
+  // A waiting update's old floor has been played again, and the browser knows its code as the
+  // updated card's.
+  Bookmark { code, updates_before: @updates.size, is_unsaved: true }
 }

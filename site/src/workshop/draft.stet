@@ -22,16 +22,16 @@ pub live name = name_from(@saved.value.name)
 
 live updates = saved_floors.shelf.log
 
-// This alone says which card the draft has. Play, "Start from", Undo and another tab can change it.
-// An update needn't, since a bookmark follows its card.
+// This alone says which card the draft has, and only `save` and another tab's save change it. An
+// update needn't, since a bookmark follows its card.
 var bookmark = saved_bookmark()
 
 // The code of the floor that's on the draft's card, which may no longer be on the shelf.
-pub live card: Text? = @bookmark.map(it => @updates.shown_code(it))
+pub live card: Text? = code_at(@bookmark)
+
+fn code_at(mark: Bookmark?) -> Text? { @updates.shown_code(try mark) }
 
 fn saved_bookmark() -> Bookmark? { @updates.bookmark_stored(try @saved.value.card) }
-
-fn card_to_save() -> Text? { @updates.stored_code(try @card) }
 
 pub var brush = Brush.tile(:counter)
 pub var mirrors = true
@@ -46,27 +46,28 @@ var before_stroke: Design? = none
 
 pub live can_undo = @steps.can_undo() or (@before_stroke is some(before) and before != @design)
 
-pub fn save(next: Design, next_name: Name) {
-  @saved.set(SavedDraft { code: next.code(), name: next_name, card: card_to_save() })
+pub fn save(next: Design, next_name: Name, next_card: Text?) {
+  @bookmark = next_card.map(code => @updates.bookmark(code))
+  stored_card = next_card.map(code => @updates.stored_code(code))
+  @saved.set(SavedDraft { code: next.code(), name: next_name, card: stored_card })
 }
 
 // This is true if storage now has the draft as it is here.
 pub fn save_again() -> Bool {
-  if @saved.has_failed { save(@design, @name) } else { @saved.read_again() }
+  if @saved.has_failed { save(@design, @name, @card) } else { @saved.read_again() }
   not @saved.has_failed
 }
 
-// Once an update is saved, the card has another code in the browser.
-pub fn save_card() {
-  if @saved.value.card != card_to_save() { save(@design, @name) }
+pub fn set_card(code: Text) {
+  if @card != code or has_unsaved_card() { save(@design, @name, code) }
 }
 
-// The card that has the draft's own floor becomes the draft's card.
-pub fn note_played() {
-  if @card == @design.code() { return }
-  @bookmark = @updates.bookmark(@design.code())
-  save(@design, @name)
+// Once the updates are saved, the browser knows each card by the same code as this tab does.
+pub fn save_card() {
+  if @saved.value.card != @card or has_unsaved_card() { save(@design, @name, @card) }
 }
+
+fn has_unsaved_card() -> Bool { @bookmark?.is_unsaved else false }
 
 // The steps go, or Undo would erase the other tab's work.
 fn give_way_to_other_tab() {
@@ -82,7 +83,7 @@ pub fn choose(next: Brush) {
 
 pub fn set_mirror(is_on: Bool) { @mirrors = is_on }
 
-pub fn rename(text: Str) { save(@design, name_from(text)) }
+pub fn rename(text: Str) { save(@design, name_from(text), @card) }
 
 pub fn begin_stroke(cell: Cell) {
   end_stroke()
@@ -99,7 +100,7 @@ pub fn drag_over(cells: [Cell]) {
     next.paint(@brush, cell, @mirrors)
   }
 
-  if next != @design { save(next, @name) }
+  if next != @design { save(next, @name, @card) }
 }
 
 pub fn end_stroke() {
@@ -110,8 +111,7 @@ pub fn start_from(model: Design, model_name: Name, model_card: Text? = none) {
   end_stroke()
   if model == @design and model_name == @name and model_card == @card { return }
   @steps.record(:start(@design, @name, @bookmark))
-  @bookmark = model_card.map(code => @updates.bookmark(code))
-  save(model, model_name)
+  save(model, model_name, model_card)
 }
 
 pub fn take_back() {
@@ -119,10 +119,7 @@ pub fn take_back() {
   var step = Step.stroke(@design)
   if not @steps.undo(edit step) { return }
   match step {
-    :stroke(before) => save(before, @name)
-    :start(before, old_name, old_card) => {
-      @bookmark = old_card
-      save(before, old_name)
-    }
+    :stroke(before) => save(before, @name, @card)
+    :start(before, old_name, old_card) => save(before, old_name, code_at(old_card))
   }
 }

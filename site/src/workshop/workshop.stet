@@ -94,7 +94,7 @@ view Brushes() {
 
 fn play(made: MadeFloor) {
   game.play(made, draft.name)
-  draft.note_played()
+  draft.set_card(draft.design.code())
 }
 
 fn update_and_play(card: Listing, made: MadeFloor) {
