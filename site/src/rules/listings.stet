@@ -247,6 +247,9 @@ pub fn Listings.update(edit self, card: Listing, floor: Floor, name: Name, now: 
   }
 
   @join(news)
+
+  // The new floor has gained a card, and the old one is about to lose its own.
+  prove @card_count() == (old self).card_count() + 1
   @join(Listing { ..former, is_replaced: true, card_changed_at: now })
   true
 }
